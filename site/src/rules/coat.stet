@@ -1,0 +1,45 @@
+// The coat of ice on a berry. Its outline is cut into equal sides, and a drop covers one of them.
+// Side 0 is underneath, and they count up clockwise from there.
+import ./burden { Ice }
+
+pub const sides = 8
+
+pub fn is_covered(ice: [Ice], berry: Int, side: Int) -> Bool {
+  ice.any(piece => piece.seat == :berry(berry, side))
+}
+
+pub fn covered_sides(ice: [Ice], berry: Int) -> Int {
+  claim result == range_list(0, sides).count(side => is_covered(ice, berry, side))
+
+  var covered = 0
+  for side in 0..sides {
+    if is_covered(ice, berry, side) { covered += 1 }
+  }
+
+  covered
+}
+
+// A berry counts only when ice goes all the way round it.
+pub fn is_sealed(ice: [Ice], berry: Int) -> Bool {
+  claim result == every side in 0..sides {
+    any piece in ice { piece.seat == :berry(berry, side) }
+  }
+
+  nearest_bare_side(ice, berry, 0) is none
+}
+
+// The side that a drop on the side `from` creeps to.
+pub fn nearest_bare_side(ice: [Ice], berry: Int, from: Int) -> Int? {
+  require 0 <= from < sides
+  claim match result {
+    some(side) => 0 <= side < sides and not is_covered(ice, berry, side)
+    none => every side in 0..sides { is_covered(ice, berry, side) }
+  }
+
+  for offset in [0, 1, 7, 2, 6, 3, 5, 4] {
+    side = (from + offset) % sides
+    if not is_covered(ice, berry, side) { return side }
+  }
+
+  none
+}
