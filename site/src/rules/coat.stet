@@ -1,8 +1,23 @@
 // The coat of ice on a berry. Its outline is cut into equal sides, and a drop covers one of them.
 // Side 0 is underneath, and they count up clockwise from there.
+import math { pi, tau }
 import ./burden { Ice }
+import ./vector { Vector, heading }
 
 pub const sides = 8
+
+// A frozen drop is a bead that's centered this far from the middle of its berry. Beads on
+// neighboring sides overlap, so a full set leaves no gap.
+pub const ring_radius = 10.0
+pub const bead_radius = 4.4
+
+// From the middle of a berry to a side, or to a place between two sides.
+pub fn offset(side: F64) -> Vector { heading(pi + side * tau / F64(sides)) * ring_radius }
+
+// The opposite of `offset`.
+pub fn side_facing(direction: Vector) -> F64 {
+  ((-direction.x).atan2(direction.y) / tau * F64(sides)).floor_mod(F64(sides))
+}
 
 pub fn is_covered(ice: [Ice], berry: Int, side: Int) -> Bool {
   ice.any(piece => piece.seat == :berry(berry, side))
