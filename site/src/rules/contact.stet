@@ -1,0 +1,65 @@
+// Finds what a falling drop has run into.
+import ./coat
+import ./course { Course, Peg }
+import ./tree { Tree, link_length }
+import ./vector { Vector, mix }
+
+pub const drop_radius = 3.2
+
+// On bark, `along` counts knots from the base of the branch. On an icicle, `depth` is the share of
+// the way from the wood to the tip.
+pub type Surface =
+  | bark(branch: Size, along: F64)
+  | icicle(branch: Size, knot: Int, depth: F64)
+  | berry(berry: Int)
+
+// `normal` points out of the surface, and `overlap` is how far the drop has sunk in.
+pub data Contact { surface: Surface, normal: Vector, overlap: F64, is_icy: Bool }
+
+// Of the things that the drop touches and is moving into, the one that it's deepest in.
+pub fn find(course: Course, grown: Tree, at: Vector, velocity: Vector) -> Contact? {
+  var probe = Probe { at, velocity }
+  for index, bough in course.boughs {
+    if not bough.is_standing() { continue }
+    for knot, peg in bough.pegs {
+      // Nearly every peg is ruled out here, which keeps the search cheap.
+      if (peg.at.x - at.x).abs() > link_length + peg.outer_radius() + drop_radius { continue }
+      if knot + 1 < bough.pegs.size { probe.try_link(index, knot, peg, bough.pegs[knot + 1]) }
+      if peg.icicle > 0.0 { probe.try_icicle(index, knot, peg) }
+    }
+  }
+
+  for index, berry in grown.berries {
+    if course.boughs[berry.branch].is_standing() {
+      probe.try_circle(:berry(index), course.berry_center(grown, index), coat.ring_radius, false)
+    }
+  }
+
+  probe.deepest
+}
+
+type Probe { at: Vector, velocity: Vector, deepest: Contact? = none }
+
+fn Probe.try_link(edit self, branch: Size, knot: Int, from: Peg, to: Peg) {
+  share = @at.share_along(from.at, to.at)
+  radius = mix(from.outer_radius(), to.outer_radius(), share)
+  @try_circle(
+    :bark(branch, F64(knot) + share),
+    from.at.toward(to.at, share),
+    radius,
+    from.glaze > 1.0,
+  )
+}
+
+fn Probe.try_icicle(edit self, branch: Size, knot: Int, peg: Peg) {
+  depth = @at.share_along(peg.at, peg.icicle_tip())
+  center = peg.at.toward(peg.icicle_tip(), depth)
+  @try_circle(:icicle(branch, knot, depth), center, peg.icicle_radius() * (1.0 - depth), true)
+}
+
+fn Probe.try_circle(edit self, surface: Surface, center: Vector, radius: F64, is_icy: Bool) {
+  overlap = radius + drop_radius - @at.distance_to(center)
+  if overlap <= (@deepest?.overlap else 0.0) { return }
+  normal = (@at - center).direction()
+  if normal.along(@velocity) < 0.0 { @deepest = Contact { surface, normal, overlap, is_icy } }
+}

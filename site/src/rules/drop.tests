@@ -1,0 +1,72 @@
+import ./burden { Burden }
+import ./samples { limb, signpost }
+
+data Journey { end: Step, at: Vector, bounces: Int }
+
+// Follows one drop to its end, on the signpost with this ice on it.
+fn follow(x: F64, y: F64, warmth: F64, ice: [Ice] = []) -> Journey {
+  grown = signpost(limb_limit: 9999)
+  var burden = Burden(grown.limbs()), course = Course(grown)
+  for piece in ice {
+    if burden.is_standing(piece.branch) { _ = burden.add(piece) }
+  }
+
+  course.refreeze(grown, burden)
+  var drop = Drop { at: xy(x, y), motion: :flying(Vector {}), warmth }, bounces = 0
+  loop {
+    match drop.advance(World { tree: grown, course, ice }) {
+      :moved => continue
+      :bounced => bounces += 1
+      end => return Journey { end, at: drop.at, bounces }
+    }
+  }
+}
+
+fn on_limb(seats: [burden.Seat]) -> List<Ice> { seats.map(seat => Ice { branch: limb, seat }) }
+
+fn full_coat() -> List<Ice> { on_limb(List.filled_by(8, side => :berry(0, side))) }
+
+test "a drop that meets nothing lands straight below" {
+  journey = follow(100.0, 50.0, 2.0)
+  expect journey.end == :landed and journey.at.x == 100.0 and journey.bounces == 0
+}
+
+test "a drop bounces after a long fall, and clings after a short one" {
+  expect follow(480.0, 50.0, 2.0).bounces > 0
+  expect follow(480.0, 355.0, 2.0).bounces == 0
+}
+
+test "a cold drop freezes where it strikes, and a warmer one further down the limb" {
+  // The limb's knots are 11.6 apart from x = 380, so knot 7 is at x = 461.
+  expect follow(461.0, 50.0, 0.0).end == :froze(Ice { branch: limb, seat: :bark(7) })
+  expect follow(461.0, 350.0, 1.2).end is :froze(Ice { seat: :bark(9..=13), .. })
+}
+
+test "a running drop goes down a stalk, and covers the top of the berry" {
+  expect follow(510.0, 365.0, 3.0).end == :froze(Ice { branch: limb, seat: :berry(0, 4) })
+}
+
+test "the last drop finds the last bare side, even underneath" {
+  ice = full_coat().filter(piece => piece.seat != :berry(0, 0))
+  expect follow(510.0, 365.0, 3.0, ice: ice).end == :froze(Ice { branch: limb, seat: :berry(0, 0) })
+}
+
+test "a drop runs past a sealed berry, and drips from the tip" {
+  journey = follow(510.0, 365.0, 5.0, ice: full_coat())
+  expect journey.end == :landed and journey.at.x > 611.0
+}
+
+test "an icicle leads a warm drop off the limb before it gets to the berry" {
+  journey = follow(510.0, 365.0, 5.0, ice: on_limb([:bark(15), :bark(15)]))
+  expect journey.end == :landed and journey.at.x.is_near(553.5, 3.0)
+}
+
+test "a drop that runs out of warmth on an icicle adds to it" {
+  journey = follow(510.0, 360.0, 1.2, ice: on_limb(List.filled(9, :bark(13))))
+  expect journey.end == :froze(Ice { branch: limb, seat: :bark(13) })
+}
+
+test "no drop falls through a twig, at any speed" {
+  height = F64(each(0..12)) * 27.3
+  expect follow(470.0, height, 0.0).end is :froze(_)
+}
