@@ -34,6 +34,10 @@ pub fn covered_sides(ice: [Ice], berry: Int) -> Int {
   covered
 }
 
+pub fn drops_on(ice: [Ice], berry: Int) -> Int {
+  ice.count(piece => piece.seat is :berry(on, _) and on == berry)
+}
+
 // A berry counts only when ice goes all the way round it.
 pub fn is_sealed(ice: [Ice], berry: Int) -> Bool {
   claim result == every side in 0..sides {

@@ -102,10 +102,12 @@ fn shape_ice(edit pegs: List<Peg>, grown: Tree, branch: Int) {
   }
 }
 
-pub fn can_hang_icicle(grown: Tree, branch: Int, knot: Int) -> Bool {
+// None hangs right beside a stalk, where it would hide the berry and take all of its water.
+fn can_hang_icicle(grown: Tree, branch: Int, knot: Int) -> Bool {
   wood = grown.branches[branch].knots[knot]
   is_hanging_tip = knot == grown.branches[branch].last_knot() and heading(wood.angle).y > 0.0
-  (wood.is_level() or is_hanging_tip) and grown.berry_at(branch, knot) is none
+  is_by_stalk = grown.berries.any(berry => berry.branch == branch and (berry.knot - knot).abs() < 2)
+  (wood.is_level() or is_hanging_tip) and not is_by_stalk
 }
 
 // Each drop adds less than the last, since the icicle widens too.

@@ -9,12 +9,14 @@ import ./vector { Vector, heading, mix, xy }
 const gravity = 620.0
 
 // At this speed a drop moves less than its own width in a tick, so it can't jump over a twig.
-const top_speed = 480.0
+const top_speed = 400.0
 
-// A drop that strikes more gently than this clings. Ice is harder to hold on to than bark.
-const bark_grip = 150.0
-const ice_grip = 95.0
-const bounciness = 0.42
+// A drop bounces if its speed into a surface, times its warmth, is more than the surface's grip.
+// So a slushy drop sticks at once, and ice is harder to hold on to than bark.
+const bark_grip = 480.0
+const ice_grip = 360.0
+const bounciness = 0.36
+const skid = 0.7
 const running_drag = 3.0
 
 // Warmth is the seconds that a drop can run on bark. It's spent at these rates elsewhere.
@@ -23,6 +25,8 @@ const icicle_chill = 2.2
 const standing_chill = 3.0
 const bounce_chill = 0.1
 
+// An icicle of this many drops leads the water off its twig.
+const spout_size = 2
 const icicle_speed = 85.0
 const stalk_speed = 90.0
 const sides_a_second = 9.0
@@ -74,9 +78,10 @@ fn Drop.fly(edit self, world: World, last_velocity: Vector) -> Step {
 
   touch = contact.find(world.course, world.tree, @at, velocity) else return :moved
   impact = -velocity.along(touch.normal)
-  if @warmth > 0.0 and impact > grip(world, touch) {
+  if impact * @warmth > grip(world, touch) {
     @at += touch.normal * touch.overlap
-    @motion = :flying((velocity + touch.normal * impact) * 0.9 + touch.normal * impact * bounciness)
+    @motion =
+      :flying((velocity + touch.normal * impact) * skid + touch.normal * impact * bounciness)
     @warmth -= bounce_chill
     return :bounced
   }
@@ -157,7 +162,7 @@ fn Drop.pass_knot(edit self, world: World, branch: Size, knot: Int, speed: F64) 
   velocity = heading(peg.angle) * speed
   if world.tree.berry_at(branch, knot) is some(berry) and not coat.is_sealed(world.ice, berry) {
     @motion = :on_stalk(berry, 0.0)
-  } else if peg.icicle > 0.0 and peg.pile >= 2 {
+  } else if peg.icicle > 0.0 and peg.pile >= spout_size {
     @motion = :on_icicle(branch, knot, 0.0)
   } else if knot == world.tree.branches[branch].last_knot() and speed > 0.0 {
     @drip(peg.at + xy(0.0, peg.outer_radius()), velocity * 0.5)

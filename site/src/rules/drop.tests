@@ -57,8 +57,8 @@ test "a drop runs past a sealed berry, and drips from the tip" {
 }
 
 test "an icicle leads a warm drop off the limb before it gets to the berry" {
-  journey = follow(510.0, 365.0, 5.0, ice: on_limb([:bark(15), :bark(15)]))
-  expect journey.end == :landed and journey.at.x.is_near(553.5, 3.0)
+  journey = follow(510.0, 365.0, 5.0, ice: on_limb([:bark(14), :bark(14)]))
+  expect journey.end == :landed and journey.at.x.is_near(541.9, 3.0)
 }
 
 test "a drop that runs out of warmth on an icicle adds to it" {
