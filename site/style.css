@@ -12,5 +12,5 @@ main {
 }
 
 canvas { position: absolute; inset: 0; width: 100%; height: 100%; }
-#stage { grid-area: stage; position: relative; }
+#stage { grid-area: stage; position: relative; touch-action: none; cursor: crosshair; }
 header { grid-area: panel; position: relative; }

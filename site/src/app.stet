@@ -1,6 +1,7 @@
 import ./play
 import ./rules/orchard { Kind }
 import ./stage { Stage }
+import ./tally
 
 view Page() {
   <main class="dark">
@@ -10,6 +11,7 @@ view Page() {
       for kind in Kind.all {
         <button on.click={play.start(kind)}>{kind.title}</button>
       }
+      <tally.Drops/>
     </header>
   </main>
 }

@@ -4,19 +4,38 @@ import ./camera { Camera }
 import ./paint/backdrop
 import ./paint/berries
 import ./paint/brush { Pen }
+import ./paint/ice
 import ./paint/light { Light }
+import ./paint/rain
 import ./paint/wood
 import ./play
-import ./rules/vector { xy }
+import ./rules/vector { Vector, xy }
 
 // Finer screens than this cost much more to paint, and look no better.
 const finest_pixel_ratio = 2.0
+
+// A hidden tab gets no frames, so a longer gap counts as this many seconds.
+const longest_frame = 0.25
 
 // The backdrop has a canvas of its own, since it's slow to paint and seldom changes.
 pub view Stage() {
   <canvas id="backdrop" aria-hidden="true"></canvas>
   <canvas id="scene" aria-hidden="true"></canvas>
-  <div id="stage" role="img" aria-label="The tree" on.mount={await animate(element)}></div>
+  <div
+    id="stage"
+    role="img"
+    aria-label="The tree"
+    on.mount={await animate(element)}
+    on.pointerdown={if event.button == 0 { play.grab(event.id, in_scene(event)) }}
+    on.pointermove={play.point(event.id, in_scene(event))}
+    on.pointerup={play.let_go(event.id)}
+    on.pointercancel={play.drop_grip()}
+  ></div>
+}
+
+fn in_scene(event: PointerEvent) -> Vector {
+  size = xy(event.width, event.height)
+  camera.fit(Vector {}, size, size).to_scene(xy(event.x, event.y))
 }
 
 fn animate(stage: HTMLElement) {
@@ -24,8 +43,11 @@ fn animate(stage: HTMLElement) {
   back = document.element("canvas#backdrop").get_context("2d") else return
   front = document.element("canvas#scene").get_context("2d") else return
   var painted: (Camera, Light, F64)? = none
+  var last_frame = await Window.next_frame()
   loop {
-    _ = await Window.next_frame()
+    now = await Window.next_frame()
+    play.advance(min((now - last_frame) / 1000.0, longest_frame))
+    last_frame = now
     lens = measure(stage)
     light = Light { dawn: 0.0 }
     ratio = min(window.device_pixel_ratio, finest_pixel_ratio)
@@ -36,9 +58,17 @@ fn animate(stage: HTMLElement) {
     }
 
     prepare(front, lens, ratio)
-    wood.paint(front, play.night.course, light)
-    berries.paint(front, play.night, light)
+    paint_scene(front, light, now / 1000.0)
   }
+}
+
+fn paint_scene(pen: Pen, light: Light, seconds: F64) {
+  wood.paint(pen, play.night.course, light)
+  ice.paint(pen, play.night, light)
+  berries.paint(pen, play.night, light)
+  if play.night.can_release() { rain.guide(pen, play.aim.trace(play.night.world()), seconds) }
+  rain.drops(pen, play.night)
+  rain.cloud(pen, play.aim.cloud(), seconds)
 }
 
 fn measure(stage: HTMLElement) -> Camera {

@@ -1,9 +1,11 @@
 // Paints the berries, and the ice that's closing round them.
 import browser
+import ../rules/coat
 import ../rules/night { Night }
 import ../rules/tree { berry_radius }
 import ../rules/vector { Vector, xy }
 import ./brush { Pen }
+import ./ice
 import ./light { Light, rgb }
 
 pub fn paint(pen: Pen, night: Night, light: Light) {
@@ -15,7 +17,49 @@ pub fn paint(pen: Pen, night: Night, light: Light) {
     brush.stroke(pen, light.css(:bark), 1.5)
     brush.glow(pen, center, 42.0, rgb(0xff4a58), 0.5)
     fruit(pen, center)
+    if night.is_sealed(index) {
+      shell(pen, center, coat.drops_on(night.burden.ice, index) - coat.sides, light)
+    } else {
+      beads(pen, center, night, index, light)
+    }
   }
+}
+
+// Each side has a bead of ice, or a speck that shows where one is wanted.
+fn beads(pen: Pen, center: Vector, night: Night, berry: Int, light: Light) {
+  for side in 0..coat.sides {
+    offset = coat.offset(F64(side))
+    if coat.is_covered(night.burden.ice, berry, side) {
+      pen.begin_path()
+      brush.add_disc(pen, center + offset, coat.bead_radius)
+      ice.fill_as_ice(pen, light, 0.75)
+    } else {
+      brush.disc(pen, center + offset * 1.25, 0.9, "rgb(255 205 205 / 0.8)")
+    }
+  }
+}
+
+// Once the beads meet, they run together into one clear shell.
+fn shell(pen: Pen, center: Vector, extra_drops: Int, light: Light) {
+  radius = coat.ring_radius + coat.bead_radius
+  if extra_drops > 0 {
+    root = center + xy(0.0, radius - 1.0)
+    pen.begin_path()
+    ice.add_icicle(pen, root, root + xy(0.0, 7.0 * F64(extra_drops).sqrt()), 2.6)
+    ice.fill_as_ice(pen, light, 0.72)
+  }
+
+  glass = pen.create_radial_gradient(center.x, center.y, 5, center.x, center.y, radius)
+  glass.add_color_stop(0, light.css(:ice, opacity: 0.0))
+  glass.add_color_stop(0.5, light.css(:ice, opacity: 0.45))
+  glass.add_color_stop(1, light.css(:shine, opacity: 0.9))
+  pen.begin_path()
+  brush.add_disc(pen, center, radius)
+  pen.fill_style = glass
+  pen.fill()
+  pen.begin_path()
+  pen.arc(center.x, center.y, radius - 3.5, 3.5, 4.5)
+  brush.stroke(pen, "white", 1.6)
 }
 
 pub fn fruit(pen: Pen, center: Vector) {

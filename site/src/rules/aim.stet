@@ -30,6 +30,8 @@ pub fn near(x: F64, slant: F64) -> Aim {
 
 pub fn Aim.nudged(self, x: Int, slant: Int) -> Aim { near(F64(@x + x), F64(@slant + slant)) }
 
+pub fn Aim.moved_to(self, x: F64) -> Aim { near(x, F64(@slant)) }
+
 pub fn Aim.cloud(self) -> Vector { xy(F64(@x), cloud_level) }
 
 fn Aim.velocity(self) -> Vector {

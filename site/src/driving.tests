@@ -1,0 +1,33 @@
+// Plays the page as a person would.
+import test_tabs { BrowserTab, TestColor, css, open_tab, wait }
+import ./rules/vector { Vector }
+
+pub const stage = css("#stage")
+
+// In this window the stage is just the scene's size, so a pixel of one is a unit of the other.
+pub fn open_game() -> BrowserTab {
+  tab = open_tab("/")
+  tab.resize(1060, 740)
+  tab.set_frame_rate(4)
+  wait(1s)
+  tab
+}
+
+pub fn click_at(tab: BrowserTab, x: F64) {
+  tab.point_at(stage, x, 400.0)
+  tab.pointer_down()
+  tab.pointer_up()
+}
+
+// How many are falling, on the tree, and on the ground.
+pub fn drops(tab: BrowserTab) -> List<Int> {
+  tab.texts(css(".drops dd")).map(text => text.to_int() else panic("a count isn't a number"))
+}
+
+pub fn let_freeze(tab: BrowserTab) {
+  while drops(tab)[0] > 0 { wait(1s) }
+}
+
+pub fn painted_at(tab: BrowserTab, at: Vector) -> TestColor {
+  tab.color_at(css("#scene"), 300.0 + at.x, at.y)
+}
