@@ -46,7 +46,7 @@ pub fn Aim.drop(self, burst: Int, index: Int) -> Drop {
   Drop {
     at: @cloud() + xy(mix(-cloud_mouth, cloud_mouth, rng.float()), 0.0),
     motion: :flying(@velocity() + xy(mix(-10.0, 10.0, rng.float()), 0.0)),
-    warmth: mix(0.5, 2.4, rng.float()),
+    warmth: mix(0.6, 3.2, rng.float()),
   }
 }
 

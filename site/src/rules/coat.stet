@@ -4,12 +4,12 @@ import math { pi, tau }
 import ./burden { Ice }
 import ./vector { Vector, heading }
 
-pub const sides = 8
+pub const sides = 6
 
 // A frozen drop is a bead that's centered this far from the middle of its berry. Beads on
 // neighboring sides overlap, so a full set leaves no gap.
-pub const ring_radius = 10.0
-pub const bead_radius = 4.4
+pub const ring_radius = 9.5
+pub const bead_radius = 5.0
 
 // From the middle of a berry to a side, or to a place between two sides.
 pub fn offset(side: F64) -> Vector { heading(pi + side * tau / F64(sides)) * ring_radius }
@@ -55,7 +55,7 @@ pub fn nearest_bare_side(ice: [Ice], berry: Int, from: Int) -> Int? {
     none => every side in 0..sides { is_covered(ice, berry, side) }
   }
 
-  for offset in [0, 1, 7, 2, 6, 3, 5, 4] {
+  for offset in [0, 1, 5, 2, 4, 3] {
     side = (from + offset) % sides
     if not is_covered(ice, berry, side) { return side }
   }

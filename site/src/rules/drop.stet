@@ -13,23 +13,26 @@ const top_speed = 400.0
 
 // A drop bounces if its speed into a surface, times its warmth, is more than the surface's grip.
 // So a slushy drop sticks at once, and ice is harder to hold on to than bark.
-const bark_grip = 480.0
-const ice_grip = 360.0
-const bounciness = 0.36
-const skid = 0.7
-const running_drag = 3.0
+const bark_grip = 330.0
+const ice_grip = 260.0
+const bounciness = 0.45
+const skid = 0.75
+const running_drag = 2.4
 
 // Warmth is the seconds that a drop can run on bark. It's spent at these rates elsewhere.
 const air_chill = 0.12
-const icicle_chill = 2.2
+const icicle_chill = 1.4
 const standing_chill = 3.0
 const bounce_chill = 0.1
 
 // An icicle of this many drops leads the water off its twig.
-const spout_size = 2
-const icicle_speed = 85.0
+const spout_size = 3
+const icicle_speed = 100.0
+
+// This is in knots.
+const stalk_reach = 1.3
 const stalk_speed = 90.0
-const sides_a_second = 9.0
+const sides_a_second = 7.0
 
 pub type Motion =
   | flying(velocity: Vector)
@@ -77,6 +80,11 @@ fn Drop.fly(edit self, world: World, last_velocity: Vector) -> Step {
   if @at.y >= tree.ground_level { return :landed }
 
   touch = contact.find(world.course, world.tree, @at, velocity) else return :moved
+  if touch.surface is :bark(branch, along) and thirsty_stalk(world, branch, along) is some(berry) {
+    @motion = :on_stalk(berry, 0.0)
+    return :moved
+  }
+
   impact = -velocity.along(touch.normal)
   if impact * @warmth > grip(world, touch) {
     @at += touch.normal * touch.overlap
@@ -88,6 +96,16 @@ fn Drop.fly(edit self, world: World, last_velocity: Vector) -> Step {
 
   @motion = cling(world, touch, velocity)
   :moved
+}
+
+// The berry whose stalk is near enough to draw in a drop on this bark. A sealed one draws none.
+fn thirsty_stalk(world: World, branch: Size, along: F64) -> Int? {
+  for index, berry in world.tree.berries {
+    is_near = berry.branch == branch and (F64(berry.knot) - along).abs() < stalk_reach
+    if is_near and not coat.is_sealed(world.ice, index) { return index }
+  }
+
+  none
 }
 
 // A berry with a bare side catches every drop that touches it.
@@ -119,6 +137,11 @@ fn Drop.run(edit self, world: World, branch: Size, from: F64, last_speed: F64) -
   @at = on_bark(pegs[link], pegs[link + 1], along - F64(link))
   @motion = :running(branch, along, speed)
   @warmth -= tick_seconds * (if speed.abs() < 8.0 { standing_chill } else { 1.0 })
+
+  if thirsty_stalk(world, branch, along) is some(berry) {
+    @motion = :on_stalk(berry, 0.0)
+    return :moved
+  }
 
   if @warmth <= 0.0 {
     knot = along.round().to_int_clamped(0, pegs.size - 1)
@@ -156,13 +179,11 @@ fn Drop.leave_base(edit self, grown: Tree, branch: Size) -> Step {
   :moved
 }
 
-// At a knot, a drop is led off by a stalk, an icicle, the tip, or a twig that falls more steeply.
+// At a knot, a drop is led off by an icicle, the tip, or a twig that falls more steeply.
 fn Drop.pass_knot(edit self, world: World, branch: Size, knot: Int, speed: F64) {
   peg = world.course.peg(branch, knot)
   velocity = heading(peg.angle) * speed
-  if world.tree.berry_at(branch, knot) is some(berry) and not coat.is_sealed(world.ice, berry) {
-    @motion = :on_stalk(berry, 0.0)
-  } else if peg.icicle > 0.0 and peg.pile >= spout_size {
+  if peg.icicle > 0.0 and peg.pile >= spout_size {
     @motion = :on_icicle(branch, knot, 0.0)
   } else if knot == world.tree.branches[branch].last_knot() and speed > 0.0 {
     @drip(peg.at + xy(0.0, peg.outer_radius()), velocity * 0.5)
@@ -197,7 +218,8 @@ fn Drop.slide_down_icicle(edit self, world: World, branch: Size, knot: Int, from
 fn Drop.slide_down_stalk(edit self, world: World, berry: Int, from: F64) -> Step {
   length = tree.stalk_length - coat.ring_radius
   depth = from + stalk_speed * tick_seconds
-  @at = world.course.berry_center(world.tree, berry) + xy(0.0, depth - tree.stalk_length)
+  on_stalk = world.course.berry_center(world.tree, berry) + xy(0.0, depth - tree.stalk_length)
+  @at = @at.toward(on_stalk, 0.25)
   @motion = if depth < length {
     :on_stalk(berry, depth)
   } else {

@@ -24,7 +24,7 @@ fn follow(x: F64, y: F64, warmth: F64, ice: [Ice] = []) -> Journey {
 
 fn on_limb(seats: [burden.Seat]) -> List<Ice> { seats.map(seat => Ice { branch: limb, seat }) }
 
-fn full_coat() -> List<Ice> { on_limb(List.filled_by(8, side => :berry(0, side))) }
+fn full_coat() -> List<Ice> { on_limb(List.filled_by(6, side => :berry(0, side))) }
 
 test "a drop that meets nothing lands straight below" {
   journey = follow(100.0, 50.0, 2.0)
@@ -43,7 +43,7 @@ test "a cold drop freezes where it strikes, and a warmer one further down the li
 }
 
 test "a running drop goes down a stalk, and covers the top of the berry" {
-  expect follow(510.0, 365.0, 3.0).end == :froze(Ice { branch: limb, seat: :berry(0, 4) })
+  expect follow(510.0, 365.0, 3.0).end == :froze(Ice { branch: limb, seat: :berry(0, 3) })
 }
 
 test "the last drop finds the last bare side, even underneath" {
@@ -57,7 +57,7 @@ test "a drop runs past a sealed berry, and drips from the tip" {
 }
 
 test "an icicle leads a warm drop off the limb before it gets to the berry" {
-  journey = follow(510.0, 365.0, 5.0, ice: on_limb([:bark(14), :bark(14)]))
+  journey = follow(510.0, 365.0, 5.0, ice: on_limb(List.filled(3, :bark(14))))
   expect journey.end == :landed and journey.at.x.is_near(541.9, 3.0)
 }
 

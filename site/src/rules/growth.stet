@@ -19,12 +19,11 @@ pub data Habit {
   strength: F64,
 }
 
-const clearance = 21.0
+const clearance = 24.0
 const shortest_twig = 3
 const highest_rank = 3
-const berry_spacing = 95.0
 
-pub fn grow(habit: Habit, seed: Int, berry_count: Int) -> Tree {
+pub fn grow(habit: Habit, seed: Int, take berries: List<Berry>) -> Tree {
   var rng = random.new(seed)
   var branches: List<Branch> = [grow_trunk(habit, edit rng)]
   add_limbs(edit branches, habit, edit rng)
@@ -36,7 +35,6 @@ pub fn grow(habit: Habit, seed: Int, berry_count: Int) -> Tree {
     parent += 1
   }
 
-  berries = hang_berries(branches, berry_count, edit rng)
   thicken(edit branches, berries, habit.strength)
   Tree { branches, berries }
 }
@@ -107,30 +105,8 @@ fn is_clear(branches: [Branch], at: Vector, room: F64) -> Bool {
   branches.all(branch => branch.knots.all(knot => knot.at.distance_to(at) >= room))
 }
 
-// Hangs berries from level twigs, well apart, and clear of the wood.
-fn hang_berries(branches: [Branch], count: Int, edit rng: Rng) -> List<Berry> {
-  var places = List<(Berry, Vector)>()
-  for index, branch in branches {
-    for knot in 2..branch.knots.size {
-      at = branch.knots[knot].at + xy(0.0, tree.stalk_length)
-      if branch.rank >= 2 and branch.knots[knot].is_level() and is_clear(branches, at, 19.0) {
-        places.push((Berry { branch: index, knot }, at))
-      }
-    }
-  }
-
-  rng.shuffle(edit places)
-  var chosen = List<(Berry, Vector)>()
-  for (berry, at) in places {
-    is_apart = chosen.all(((_, other)) => other.distance_to(at) > berry_spacing)
-    if is_apart and chosen.size < count { chosen.push((berry, at)) }
-  }
-
-  chosen.map(((berry, _)) => berry)
-}
-
 // Wood is as thick and as strong as all that grows beyond it calls for. A branch is also made
-// strong enough for most of the ice that its berries will need.
+// strong enough for the ice that its berries will need.
 fn thicken(edit branches: List<Branch>, berries: [Berry], strength: F64) {
   var wood_at = branches.map(branch => List.filled(branch.knots.size, 1.0))
   var berries_on = List.filled_by(branches.size, i => berries.count(berry => berry.branch == i))
@@ -142,8 +118,10 @@ fn thicken(edit branches: List<Branch>, berries: [Berry], strength: F64) {
       branch.knots[knot].radius = 0.45 + 0.42 * wood.pow(0.56)
     }
 
-    own_strength = ((8.0 + 1.1 * wood.pow(0.68)) * strength).to_int_clamped(0, 999)
-    branch.limit = own_strength + berries_on[index] * (coat.sides - 2)
+    // Ice only presses down on the trunk, where it levers at a limb.
+    footing = if branch.parent is none { 2.0 } else { 1.0 }
+    own_strength = ((8.0 + 1.1 * wood.pow(0.68)) * strength * footing).to_int_clamped(0, 999)
+    branch.limit = own_strength + berries_on[index] * coat.sides
     if branch.parent is some(parent) {
       wood_at[parent][branch.fork] += wood
       berries_on[parent] += berries_on[index]

@@ -33,7 +33,3 @@ pub fn Tree.limbs(self) -> Limbs {
   limbs = @branches.map(branch => Limb { parent: branch.parent, limit: branch.limit })
   Limbs.of(limbs) else panic("a branch comes before its parent")
 }
-
-pub fn Tree.berry_at(self, branch: Int, knot: Int) -> Int? {
-  @berries.find_where(berry => berry.branch == branch and berry.knot == knot)
-}
