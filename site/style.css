@@ -2,15 +2,93 @@
 
 @palette { color: #8fd0ff }
 
-body { margin: 0; background: #0d1840; }
+:root {
+  --font-heading: "Iowan Old Style", "Palatino Linotype", Palatino, Georgia, serif;
+  --radius: 12px;
+  --ink: #eef4ff;
+  --soft-ink: #b9c8ec;
+  --glass: rgb(12 20 54 / 0.66);
+  --edge: rgb(190 215 255 / 0.2);
+  --ice: #a9e0ff;
+  --gold: #ffc35c;
+}
 
+body { margin: 0; background: #0d1840; }
+h1, h2, p, ul, dl, dd { margin: 0; padding: 0; }
+
+/* The canvases fill the window. The tree stands in the stage, and the controls go round it. */
 main {
   position: fixed;
   inset: 0;
   display: grid;
-  grid-template: "panel stage" 100% / 300px 1fr;
+  grid-template: "header stage" auto "footer stage" 1fr / 300px minmax(0, 1fr);
+  color: var(--ink);
+  background: none;
+  user-select: none;
+  -webkit-user-select: none;
 }
 
 canvas { position: absolute; inset: 0; width: 100%; height: 100%; }
 #stage { grid-area: stage; position: relative; touch-action: none; cursor: crosshair; }
-header { grid-area: panel; position: relative; }
+
+main > header, main > footer {
+  position: relative;
+  display: flex;
+  flex-direction: column;
+  gap: 14px;
+  padding-inline: 26px 6px;
+}
+
+main > header { grid-area: header; padding-top: 26px; }
+main > footer { grid-area: footer; padding-block: 14px 26px; justify-content: space-between; }
+
+h1 { font-size: 1.2rem; font-weight: 400; font-style: italic; line-height: 1.05; color: var(--ice); }
+h1 span { display: block; font-size: 2.5rem; font-style: normal; color: var(--ink); }
+h2 { font-size: 1.25rem; font-weight: 400; }
+
+.score, .advice, nav button {
+  background: var(--glass);
+  border: 1px solid var(--edge);
+  border-radius: 14px;
+}
+
+/* The score */
+.score { display: grid; gap: 14px; padding: 14px 16px; font-size: 0.85rem; font-variant-numeric: tabular-nums; }
+.score p, .score dt { color: var(--soft-ink); }
+
+.berries { display: grid; gap: 4px; }
+.berries ul { display: flex; gap: 5px; list-style: none; }
+.berries li { margin: 0; }
+.berries svg { display: block; width: 34px; height: 34px; rotate: -90deg; }
+.berries .fruit { fill: #ee2a40; }
+.berries .track, .berries .coat { fill: none; stroke: var(--edge); stroke-width: 3; }
+.berries .coat { stroke: var(--ice); transition: stroke-dasharray 0.3s; }
+.berries .sealed .coat { stroke: white; fill: rgb(169 224 255 / 0.25); }
+
+.strain { --tone: var(--ice); display: grid; gap: 5px; }
+.strain.heavy { --tone: var(--gold); }
+.strain.critical { --tone: #ff8a6b; }
+.strain p { display: flex; justify-content: space-between; gap: 6px; }
+.strain b { color: var(--tone); font-weight: 600; }
+.bar { height: 5px; border-radius: 3px; background: var(--edge); overflow: hidden; }
+.bar div { height: 100%; background: var(--tone); transition: width 0.3s; }
+
+.drops { display: flex; justify-content: space-between; gap: 8px; }
+.drops dt { font-size: 0.75rem; }
+.drops dd { font-size: 1.1rem; }
+
+/* The controls */
+nav { display: grid; grid-template-columns: repeat(3, 1fr); gap: 6px; margin-top: auto; }
+
+nav button {
+  flex-direction: column;
+  gap: 3px;
+  height: auto;
+  padding: 9px 0 7px;
+  font-size: 0.75rem;
+  color: var(--ink);
+}
+
+nav button:hover:enabled { background: rgb(36 54 112 / 0.85); }
+nav button[aria-pressed="true"] { border-color: var(--ice); color: var(--ice); }
+nav svg { width: 18px; height: 18px; }

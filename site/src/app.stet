@@ -1,5 +1,5 @@
+import icons { Icon }
 import ./play
-import ./rules/orchard { Kind }
 import ./stage { Stage }
 import ./tally
 
@@ -7,11 +7,23 @@ view Page() {
   <main class="dark">
     <Stage/>
     <header>
-      <h1>"Glaze the Winter Tree"</h1>
-      for kind in Kind.all {
-        <button on.click={play.start(kind)}>{kind.title}</button>
-      }
-      <tally.Drops/>
+      <h1>"Glaze the " <span>"Winter Tree"</span></h1>
+      <section class="score" aria-label="Tonight's tree">
+        <div class="title">
+          <h2>{play.kind.title}</h2>
+          <p>"{play.night.bursts.with_noun("burst", "bursts")} · par {play.kind.par}"</p>
+        </div>
+        <tally.Berries/>
+        <tally.Strain/>
+        <tally.Drops/>
+      </section>
     </header>
+    <footer>
+      <nav aria-label="Controls">
+        <button aria-pressed={play.shows_all_limits} on.click={play.toggle_limits()}>
+          <Icon name={icons.weight}/>"Limits"
+        </button>
+      </nav>
+    </footer>
   </main>
 }

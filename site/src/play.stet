@@ -9,6 +9,7 @@ import ./rules/vector { Vector }
 pub var kind = Kind.crabapple
 pub var night = Night(Kind.crabapple.grow())
 pub var aim = Aim {}
+pub var shows_all_limits = false
 
 var grip: Grip? = none
 
@@ -31,6 +32,8 @@ pub fn advance(seconds: F64) {
 }
 
 pub fn release() { _ = @night.release(@aim) }
+
+pub fn toggle_limits() { @shows_all_limits = not @shows_all_limits }
 
 pub fn nudge(x: Int, slant: Int) { @aim = @aim.nudged(x, slant) }
 

@@ -7,15 +7,21 @@ import ./paint/brush { Pen }
 import ./paint/ice
 import ./paint/light { Light }
 import ./paint/rain
+import ./paint/tags
 import ./paint/wood
 import ./play
+import ./rules/strain
 import ./rules/vector { Vector, xy }
+import ./tag_layout
 
 // Finer screens than this cost much more to paint, and look no better.
 const finest_pixel_ratio = 2.0
 
 // A hidden tab gets no frames, so a longer gap counts as this many seconds.
 const longest_frame = 0.25
+
+// This is in pixels, so that tags can still be read on a phone.
+const smallest_lettering = 10.0
 
 // The backdrop has a canvas of its own, since it's slow to paint and seldom changes.
 pub view Stage() {
@@ -58,15 +64,25 @@ fn animate(stage: HTMLElement) {
     }
 
     prepare(front, lens, ratio)
-    paint_scene(front, light, now / 1000.0)
+    paint_scene(front, lens, light, now / 1000.0)
   }
 }
 
-fn paint_scene(pen: Pen, light: Light, seconds: F64) {
+fn paint_scene(pen: Pen, lens: Camera, light: Light, seconds: F64) {
+  sight = play.aim.trace(play.night.world())
+  gauges = strain.shown(play.night.burden, sight.branch, play.shows_all_limits)
+  ice.paint_behind(pen, play.night, light)
   wood.paint(pen, play.night.course, light)
-  ice.paint(pen, play.night, light)
+  ice.paint_in_front(pen, play.night, light)
+  tags.veins(pen, play.night.course, gauges)
+  lettering = max(11.0, smallest_lettering / lens.scale)
+  tags.paint(
+    pen,
+    tag_layout.arrange(play.night, gauges, lettering, play.shows_all_limits),
+    lettering,
+  )
   berries.paint(pen, play.night, light)
-  if play.night.can_release() { rain.guide(pen, play.aim.trace(play.night.world()), seconds) }
+  if play.night.can_release() { rain.guide(pen, sight.path, seconds) }
   rain.drops(pen, play.night)
   rain.cloud(pen, play.aim.cloud(), seconds)
 }

@@ -1,5 +1,51 @@
 // The figures that say how the night is going.
 import ./play
+import ./rules/coat
+import ./rules/strain
+
+// Each berry, with a ring that closes as the ice does.
+pub view Berries() {
+  live count = play.night.tree.berries.size
+
+  <div class="berries">
+    <ul aria-label="Berries">
+      for berry in 0..@count {
+        covered = coat.covered_sides(play.night.burden.ice, berry)
+        <li class.sealed={play.night.is_sealed(berry)}>
+          <svg viewBox="-16 -16 32 32" role="img" aria-label="{covered} of {coat.sides} sides iced">
+            <circle class="fruit" r="8"/>
+            <circle class="track" r="13"/>
+            <circle
+              class="coat"
+              r="13"
+              pathLength={coat.sides}
+              stroke-dasharray="{covered} {coat.sides}"
+            />
+          </svg>
+        </li>
+      }
+    </ul>
+    <p>"{play.night.sealed_count()} of {@count} sealed"</p>
+  </div>
+}
+
+// The branch that's nearest to snapping.
+pub view Strain() {
+  live tightest = strain.tightest(play.night.burden)
+
+  <div class="strain {@tightest?.level().name else "easy"}">
+    if @tightest is some(gauge) {
+      <p>
+        <span>"Fullest {play.night.tree.branches[gauge.branch].noun()}"</span>
+        <b>"{gauge.load} of {gauge.limit} drops"</b>
+      </p>
+      <div class="bar"><div style.width="{gauge.load * 100 / gauge.limit}%"></div></div>
+    } else {
+      <p><span>"No ice on the tree"</span></p>
+      <div class="bar"></div>
+    }
+  </div>
+}
 
 // Where every drop that has left the cloud is now.
 pub view Drops() {

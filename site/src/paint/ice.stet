@@ -7,42 +7,54 @@ import ../rules/vector { Vector, heading, xy }
 import ./brush { Pen, Rib, scatter }
 import ./light { Light }
 
-pub fn paint(pen: Pen, night: Night, light: Light) {
+// Most of the ice goes behind the wood, so that the bark still shows dark through it.
+pub fn paint_behind(pen: Pen, night: Night, light: Light) {
+  add_sleeves(pen, night.course)
+  fill_as_ice(pen, light, 0.7)
+  pen.begin_path()
+  for peg in icicles(night.course) {
+    add_icicle(pen, peg.at + xy(0.0, peg.radius), peg.icicle_tip(), peg.icicle_radius())
+  }
+
+  fill_as_ice(pen, light, 0.72)
+}
+
+pub fn paint_in_front(pen: Pen, night: Night, light: Light) {
   puddles(pen, night.ground, light)
-  standing = night.course.boughs.filter(bough => bough.is_standing())
-  sleeves = standing.flat_map(bough => glazed_runs(bough.pegs))
-  icicles = standing.flat_map(bough => bough.pegs.filter(peg => peg.icicle > 0.0))
+  add_sleeves(pen, night.course)
+  brush.fill(pen, light.css(:ice, opacity: 0.16))
 
   pen.begin_path()
-  for run in sleeves {
+  for run in sleeves(night.course) {
+    brush.add_line(pen, run.filter(peg => peg.glaze > 1.2).map(highlight))
+  }
+
+  for peg in icicles(night.course) {
+    shoulder = peg.at + xy(-peg.icicle_radius() * 0.4, peg.outer_radius())
+    brush.add_line(pen, [shoulder, peg.at.toward(peg.icicle_tip(), 0.8)])
+  }
+
+  brush.stroke(pen, light.css(:shine, opacity: 0.9), 1.0)
+}
+
+// A branch that has fallen has no ice left on it.
+fn icicles(shape: Course) -> List<Peg> {
+  shape.boughs.flat_map(bough => bough.pegs.filter(peg => peg.icicle > 0.0))
+}
+
+fn sleeves(shape: Course) -> List<List<Peg>> {
+  shape.boughs.flat_map(bough => glazed_runs(bough.pegs))
+}
+
+fn add_sleeves(pen: Pen, shape: Course) {
+  pen.begin_path()
+  for run in sleeves(shape) {
     brush.add_ribbon(pen, run.map(peg => Rib {
       at: peg.at,
       angle: peg.angle,
       radius: peg.outer_radius(),
     }))
   }
-
-  fill_as_ice(pen, light, 0.4)
-  pen.begin_path()
-  for peg in icicles {
-    add_icicle(pen, peg.at + xy(0.0, peg.radius), peg.icicle_tip(), peg.icicle_radius())
-  }
-
-  fill_as_ice(pen, light, 0.72)
-
-  pen.begin_path()
-  for run in sleeves {
-    brush.add_line(pen, run.filter(peg => peg.glaze > 1.2).map(highlight))
-  }
-
-  for peg in icicles {
-    brush.add_line(pen, [
-      peg.at + xy(-peg.icicle_radius() * 0.4, peg.outer_radius()),
-      peg.at.toward(peg.icicle_tip(), 0.8),
-    ])
-  }
-
-  brush.stroke(pen, light.css(:shine, opacity: 0.9), 0.9)
 }
 
 // The stretches of a branch that have ice on them, each with the bare peg that it tapers to.
@@ -63,7 +75,8 @@ fn glazed_runs(pegs: [Peg]) -> List<List<Peg>> {
 // Light shines along the upper side of the glaze.
 fn highlight(peg: Peg) -> Vector {
   side = heading(peg.angle).turned_right()
-  peg.at - side * ((side.y - side.x * 0.5) * 3.0).clamp(-1.0, 1.0) * (peg.radius + peg.glaze * 0.55)
+  peg.at
+    - side * ((side.y - side.x * 0.5) * 3.0).clamp(-1.0, 1.0) * (peg.radius * 0.7 + peg.glaze * 0.2)
 }
 
 // An icicle has a shoulder where it meets the wood, and ripples on the way down.

@@ -50,8 +50,10 @@ pub fn Aim.drop(self, burst: Int, index: Int) -> Drop {
   }
 }
 
-// The path of a drop from the middle of the cloud, up to the first thing that it touches.
-pub fn Aim.trace(self, world: World) -> List<Vector> {
+// The path of a drop from the middle of the cloud, up to the first branch that it touches.
+pub data Sight { path: List<Vector>, branch: Size? }
+
+pub fn Aim.trace(self, world: World) -> Sight {
   var scout = Drop { at: @cloud(), motion: :flying(@velocity()), warmth: 0.0 }
   var path = List<Vector>()
   while scout.motion is :flying(_) and scout.at.y < tree.ground_level {
@@ -59,5 +61,5 @@ pub fn Aim.trace(self, world: World) -> List<Vector> {
     path.push(scout.at)
   }
 
-  path
+  Sight { path, branch: scout.support(world.tree) }
 }

@@ -64,7 +64,7 @@ pub fn Drop.advance(edit self, world: World) -> Step {
 }
 
 // The branch that's holding this drop up.
-fn Drop.support(self, grown: Tree) -> Size? {
+pub fn Drop.support(self, grown: Tree) -> Size? {
   match @motion {
     :flying(_) => none
     :running(branch, _, _) | :on_icicle(branch, _, _) => branch

@@ -44,11 +44,13 @@ test "a limb that snaps drops all of its ice on the ground" {
 
 test "the guide ends where the rain first strikes" {
   night = Night(signpost())
-  end = Aim { x: 500 }.trace(night.world()).last() else panic("no path")
+  end = Aim { x: 500 }.trace(night.world()).path.last() else panic("no path")
+
+  expect [500, 100].map(x => Aim { x }.trace(night.world()).branch) == [limb, none]
 
   // The limb starts at (380, 340), and falls 0.277 for each unit across.
   expect end.x == 500.0 and end.y.is_near(373.2 - 5.0, 4.0)
-  expect Aim { x: 100, slant: 10 }.trace(night.world()).last() is some(at) and at.x > 140.0
+  expect Aim { x: 100, slant: 10 }.trace(night.world()).path.last() is some(at) and at.x > 140.0
 }
 
 type Pause = Int where 45 <= it <= 300

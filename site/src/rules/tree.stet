@@ -26,6 +26,14 @@ pub const stalk_length = 22.0
 
 pub fn Branch.last_knot(self) -> Int { @knots.size - 1 }
 
+pub fn Branch.noun(self) -> Str {
+  match @rank {
+    0 => "trunk"
+    1 => "limb"
+    else => "twig"
+  }
+}
+
 // Icicles and berries can only hang from wood that's closer to level than to upright.
 pub fn Knot.is_level(self) -> Bool { @angle.sin().abs() > 0.6 }
 

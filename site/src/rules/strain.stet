@@ -1,0 +1,50 @@
+// How close each branch is to its limit, and which limits the player is shown.
+import ./aim { burst_size }
+import ./burden { Burden }
+
+pub type Level = easy | heavy | critical
+
+pub data Gauge { branch: Size, load: Size, limit: Size }
+
+// A branch is critical when one more burst could snap it.
+pub fn Gauge.level(self) -> Level {
+  if @load + burst_size > @limit { :critical } else if @load * 2 >= @limit { :heavy } else { :easy }
+}
+
+pub fn gauge(tree: Burden, branch: Size) -> Gauge {
+  Gauge { branch, load: tree.loads[branch], limit: tree.limbs[branch].limit }
+}
+
+// The gauges to draw on the tree: those of branches under strain, and of all that would carry ice
+// on the twig that's `aimed` at.
+pub fn shown(tree: Burden, aimed: Size?, shows_all: Bool) -> List<Gauge> {
+  // The figures that are shown are the ones that decide a snap.
+  claim every it in result {
+    it.branch < tree.limbs.size
+      and it.load == tree.loads[it.branch]
+      and it.limit == tree.limbs[it.branch].limit
+  }
+
+  // A branch that one more burst could snap is never left without its gauge.
+  claim every branch in 0..tree.limbs.size {
+    if tree.is_standing(branch) and tree.loads[branch] + burst_size > tree.limbs[branch].limit {
+      result.has(gauge(tree, branch))
+    }
+  }
+
+  var gauges = List<Gauge>()
+  for branch in 0..tree.limbs.size {
+    reading = gauge(tree, branch)
+    is_aimed_at = aimed is some(twig) and burden.carries(tree.limbs, branch, twig)
+    is_wanted = shows_all or is_aimed_at or reading.level() != :easy
+    if is_wanted and tree.is_standing(branch) { gauges.push(reading) }
+  }
+
+  gauges
+}
+
+// Of the branches that carry any ice, the one that has room for the fewest drops more.
+pub fn tightest(tree: Burden) -> Gauge? {
+  gauges = List.filled_by(tree.limbs.size, branch => gauge(tree, branch))
+  gauges.filter(it => it.load > 0).min_by(it => it.limit - it.load)
+}

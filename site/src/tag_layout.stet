@@ -1,0 +1,50 @@
+// Finds a place on each branch for its tag, where it hides no other tag and no berry.
+import ./rules/coat
+import ./rules/course { Peg }
+import ./rules/night { Night }
+import ./rules/strain { Gauge, Level }
+import ./rules/vector { Vector, xy }
+
+pub data Area { center: Vector, size: Vector }
+pub data Tag { text: Text, level: Level, area: Area }
+
+fn Area.overlap(self, other: Area) -> F64 {
+  reach = (@size + other.size) / 2.0
+  gap = @center - other.center
+  max(reach.x - gap.x.abs(), 0.0) * max(reach.y - gap.y.abs(), 0.0)
+}
+
+// `lettering` is the height of the text. In a crowd, a branch with no ice shows only its limit.
+pub fn arrange(night: Night, gauges: [Gauge], lettering: F64, is_crowded: Bool) -> List<Tag> {
+  var taken = berry_areas(night), tags = List<Tag>()
+  for gauge in gauges {
+    text = if is_crowded and gauge.load == 0 {
+      "{gauge.limit}"
+    } else {
+      "{gauge.load}/{gauge.limit}"
+    }
+
+    size = xy(0.62 * F64(text.size) + 0.6, 1.35) * lettering
+    choices = spots(night.course.boughs[gauge.branch].pegs).map(center => Area { center, size })
+    area =
+      choices.min_by(choice => taken.sum(other => choice.overlap(other))) else panic("no spots")
+    taken.push(area)
+    tags.push(Tag { text, level: gauge.level(), area })
+  }
+
+  tags
+}
+
+fn berry_areas(night: Night) -> List<Area> {
+  width = 2.0 * (coat.ring_radius + coat.bead_radius)
+  List.filled_by(night.tree.berries.size, berry => Area {
+    center: night.course.berry_center(night.tree, berry),
+    size: xy(width, width),
+  })
+}
+
+// The best spots come first. They're near the base, where a branch would snap.
+fn spots(pegs: [Peg]) -> List<Vector> {
+  favorite = min(pegs.size / 2, 5)
+  (pegs[favorite..] + pegs[1..favorite].reversed()).map(peg => peg.at)
+}

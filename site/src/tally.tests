@@ -1,0 +1,86 @@
+import test_tabs { BrowserTab, TestColor, css, wait }
+import ./driving { click_at, drops, let_freeze, open_game, painted_at, stage }
+import ./rules/aim { Aim }
+import ./rules/burden
+import ./rules/night { Night }
+import ./rules/orchard { Kind }
+import ./rules/strain { Gauge }
+import ./rules/vector
+import ./tag_layout
+
+with test_tabs
+
+// The same bursts on the same tree, with no page.
+fn replay(xs: [aim.CloudX]) -> Night {
+  var night = Night(Kind.crabapple.grow())
+  for x in xs {
+    _ = night.release(Aim { x })
+    night.settle()
+  }
+
+  night
+}
+
+test "a bare tree has nothing to count" {
+  tab = open_game()
+  expect tab.texts(css(".score p")) == ["0 bursts · par 6", "0 of 3 sealed", "No ice on the tree"]
+  expect tab.count(css(".berries li")) == 3 and tab.count(css(".sealed")) == 0
+}
+
+test "rain on the first berry seals it, and the score and the picture both say so" {
+  tab = open_game()
+  click_at(tab, 128.0)
+  let_freeze(tab)
+  wait(2s)
+  night = replay([128])
+  expect tab.texts(css(".score p"))[..2] == ["1 burst · par 6", "1 of 3 sealed"]
+  expect tab.attribute(css(".berries li:first-child.sealed svg"), "aria-label")
+    == "6 of 6 sides iced"
+  expect drops(tab) == [0, night.burden.ice.size, night.ground.size]
+
+  // Just beside a berry there's its red glow, or else its pale shell.
+  beside =
+    List.filled_by(3, berry => night.course.berry_center(night.tree, berry) + vector.xy(13.0, 0.0))
+  expect beside.map(at => painted_at(tab, at).b > 180) == [true, false, false]
+}
+
+// The color at the top edge of a branch's tag, which is clear of its lettering.
+fn tag_color(tab: BrowserTab, night: Night, gauges: [Gauge], branch: Size) -> TestColor {
+  tags = tag_layout.arrange(night, gauges, 11.0, gauges.size > 10)
+  index = gauges.find_where(gauge => gauge.branch == branch) else panic("it has no tag")
+  painted_at(tab, tags[index].area.center - vector.xy(0.0, 5.8))
+}
+
+test "the fullest branch is named with its load and limit, and is tagged on the tree" {
+  set_time_limit(120s)
+  tab = open_game()
+  for _ in 0..5 {
+    click_at(tab, 260.0)
+    let_freeze(tab)
+    wait(2s)
+  }
+
+  tab.point_at(stage, 28.0, 400.0)
+  wait(500ms)
+  night = replay([260, 260, 260, 260, 260])
+  limb = 5
+  load = night.burden.ice.count(piece => burden.carries(night.burden.limbs, limb, piece.branch))
+  expect 18 <= load <= 25
+  expect tab.texts(css(".strain.heavy p > *")) == ["Fullest limb", "{load} of 35 drops"]
+  color = tag_color(tab, night, strain.shown(night.burden, none, false), limb)
+  expect (color.r, color.g, color.b) == (0xff, 0xc3, 0x5c)
+}
+
+test "Limits tags every branch, until it's pressed again" {
+  tab = open_game()
+  night = replay([])
+  gauges = strain.shown(night.burden, none, true)
+  far_twig = 51
+  expect tag_color(tab, night, gauges, far_twig).a < 100
+  tab.click("Limits")
+  wait(500ms)
+  expect tag_color(tab, night, gauges, far_twig).a > 180
+  tab.click("Limits")
+  wait(500ms)
+  expect tag_color(tab, night, gauges, far_twig).a < 100
+}
