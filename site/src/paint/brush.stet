@@ -31,8 +31,9 @@ pub fn add_ribbon(pen: Pen, ribs: [Rib]) {
   left = ribs.map(rib => rib.at - heading(rib.angle).turned_right() * rib.radius)
   right = ribs.map(rib => rib.at + heading(rib.angle).turned_right() * rib.radius)
   tip = ribs.last() else return
-  add_line(pen, left + [tip.at + heading(tip.angle) * tip.radius] + right.reversed())
-  pen.close_path()
+
+  // The outline goes back to its start by a line, since `close_path` is slow on a long path.
+  add_line(pen, left + [tip.at + heading(tip.angle) * tip.radius] + right.reversed() + [left[0]])
 }
 
 // A star with four points.

@@ -1,6 +1,6 @@
 // Finds what a falling drop has run into.
 import ./coat
-import ./course { Course, Peg }
+import ./course { Bough, Course, Peg }
 import ./tree { Tree, link_length }
 import ./vector { Vector, mix }
 
@@ -20,9 +20,8 @@ pub data Contact { surface: Surface, normal: Vector, overlap: F64, is_icy: Bool 
 pub fn find(course: Course, grown: Tree, at: Vector, velocity: Vector) -> Contact? {
   var probe = Probe { at, velocity }
   for index, bough in course.boughs {
-    if not bough.is_standing() { continue }
+    if not bough.is_standing() or is_out_of_reach(bough, at) { continue }
     for knot, peg in bough.pegs {
-      // Nearly every peg is ruled out here, which keeps the search cheap.
       if (peg.at.x - at.x).abs() > link_length + peg.outer_radius() + drop_radius { continue }
       if knot + 1 < bough.pegs.size { probe.try_link(index, knot, peg, bough.pegs[knot + 1]) }
       if peg.icicle > 0.0 { probe.try_icicle(index, knot, peg) }
@@ -36,6 +35,13 @@ pub fn find(course: Course, grown: Tree, at: Vector, velocity: Vector) -> Contac
   }
 
   probe.deepest
+}
+
+// Most branches are ruled out by this, which keeps the search cheap.
+fn is_out_of_reach(bough: Bough, at: Vector) -> Bool {
+  base = bough.pegs[0]
+  reach = F64(bough.pegs.size + 1) * link_length + base.radius
+  (at.x - base.at.x).abs() > reach or at.y < base.at.y - reach
 }
 
 type Probe { at: Vector, velocity: Vector, deepest: Contact? = none }
