@@ -44,7 +44,7 @@ main > footer { grid-area: footer; padding-block: 14px 26px; justify-content: sp
 
 h1 { font-size: 1.2rem; font-weight: 400; font-style: italic; line-height: 1.05; color: var(--ice); }
 h1 span { display: block; font-size: 2.5rem; font-style: normal; color: var(--ink); }
-h2 { font-size: 1.25rem; font-weight: 400; }
+h2 { font-family: var(--font-heading); font-size: 1.25rem; font-weight: 400; }
 
 .score, .advice, nav button {
   background: var(--glass);
@@ -77,6 +77,12 @@ h2 { font-size: 1.25rem; font-weight: 400; }
 .drops dt { font-size: 0.75rem; }
 .drops dd { font-size: 1.1rem; }
 
+/* The advice */
+.advice { display: grid; gap: 8px; padding: 12px 16px; font-size: 0.9rem; line-height: 1.4; }
+.advice.lost { border-color: #ff8a6b; }
+.choices { display: flex; flex-wrap: wrap; gap: 6px; margin-top: 4px; }
+.choices button { flex: 1; }
+
 /* The controls */
 nav { display: grid; grid-template-columns: repeat(3, 1fr); gap: 6px; margin-top: auto; }
 
@@ -91,4 +97,5 @@ nav button {
 
 nav button:hover:enabled { background: rgb(36 54 112 / 0.85); }
 nav button[aria-pressed="true"] { border-color: var(--ice); color: var(--ice); }
+nav button:disabled { opacity: 1; color: rgb(185 200 236 / 0.45); }
 nav svg { width: 18px; height: 18px; }

@@ -1,4 +1,5 @@
 import icons { Icon }
+import ./advice { Advice }
 import ./play
 import ./stage { Stage }
 import ./tally
@@ -19,7 +20,14 @@ view Page() {
       </section>
     </header>
     <footer>
+      <Advice/>
       <nav aria-label="Controls">
+        <button disabled={not play.can_undo} on.click={play.undo()}>
+          <Icon name={icons.undo_2}/>"Undo"
+        </button>
+        <button disabled={play.night.bursts == 0} on.click={play.start_over()}>
+          <Icon name={icons.refresh_cw}/>"Start over"
+        </button>
         <button aria-pressed={play.shows_all_limits} on.click={play.toggle_limits()}>
           <Icon name={icons.weight}/>"Limits"
         </button>

@@ -1,13 +1,17 @@
 // The game in progress, and all that a player can do to it.
 import ./rules/aim { Aim }
 import ./rules/course { tick_seconds }
+import ./rules/game { Game }
 import ./rules/grip { Grip }
-import ./rules/night { Night }
 import ./rules/orchard { Kind }
 import ./rules/vector { Vector }
 
-pub var kind = Kind.crabapple
-pub var night = Night(Kind.crabapple.grow())
+var game = Game(:crabapple)
+pub live kind = @game.kind
+pub live night = @game.night
+pub live outcome = @game.night.outcome()
+pub live can_undo = @game.can_undo()
+
 pub var aim = Aim {}
 pub var shows_all_limits = false
 
@@ -18,20 +22,23 @@ var unspent_seconds = 0.0
 
 pub fn start(next: Kind) {
   drop_grip()
-  @kind = next
-  @night = Night(next.grow())
+  @game = Game(next)
 }
 
+pub fn start_over() { @game.start_over() }
+
+pub fn undo() { @game.undo() }
+
 pub fn advance(seconds: F64) {
-  if @night.is_still() { return }
+  if @game.night.is_still() { return }
   @unspent_seconds += seconds
   while @unspent_seconds >= tick_seconds {
     @unspent_seconds -= tick_seconds
-    _ = @night.tick()
+    _ = @game.tick()
   }
 }
 
-pub fn release() { _ = @night.release(@aim) }
+pub fn release() { _ = @game.release(@aim) }
 
 pub fn toggle_limits() { @shows_all_limits = not @shows_all_limits }
 

@@ -9,6 +9,7 @@ import ./paint/light { Light }
 import ./paint/rain
 import ./paint/tags
 import ./paint/wood
+import ./paint/wreck
 import ./play
 import ./rules/strain
 import ./rules/vector { Vector, xy }
@@ -74,6 +75,7 @@ fn paint_scene(pen: Pen, lens: Camera, light: Light, seconds: F64) {
   ice.paint_behind(pen, play.night, light)
   wood.paint(pen, play.night.course, light)
   ice.paint_in_front(pen, play.night, light)
+  wreck.paint(pen, play.night, light)
   tags.veins(pen, play.night.course, gauges)
   lettering = max(11.0, smallest_lettering / lens.scale)
   tags.paint(

@@ -1,4 +1,4 @@
-// Paints the bare tree, its shadow, and any branch that has snapped.
+// Paints the wood that's standing, and its shadow.
 import browser
 import ../rules/course { Bough, Course, Peg }
 import ../rules/tree { ground_level }
@@ -25,15 +25,14 @@ fn add_tree(pen: Pen, shape: Course) {
   for index, bough in shape.boughs {
     if not bough.is_standing() { continue }
     brush.add_ribbon(pen, bough.pegs.map(peg => Rib {
-      ..rib(peg),
+      at: peg.at,
+      angle: peg.angle,
       radius: peg.radius + flare(peg),
     }))
 
     add_buds(pen, bough, index)
   }
 }
-
-pub fn rib(peg: Peg) -> Rib { Rib { at: peg.at, angle: peg.angle, radius: peg.radius } }
 
 // The trunk widens toward its roots.
 fn flare(peg: Peg) -> F64 { peg.radius * 0.7 * ((peg.at.y - ground_level) / 20.0).exp() }

@@ -23,6 +23,20 @@ table berries_of(kind: Kind) -> List<(Size, Int)> {
   :elder       => [(1, 23), (3, 25), (37, 2), (7, 3), (51, 6), (4, 20)]
 }
 
+pub fn Kind.hint(self) -> Str {
+  match self {
+    :crabapple =>
+      "Seal every berry in ice, without snapping a branch. Click or tap above one to rain on it."
+    :rowan =>
+      "Some berries are sheltered. Hold and drag sideways to slant the rain in under the twigs."
+    :winterberry =>
+      "Water runs down these limbs like gutters. Rain uphill from a berry, and let it come."
+    :hawthorn => "A thicket of thorns. Look for the gaps, and undo any burst that goes astray."
+    :cherry => "Here the water runs outward, and drips from the tips. Watch where it falls."
+    :elder => "Old and brittle, with its berries deep inside. Every drop that misses is weight."
+  }
+}
+
 fn Kind.habit(self) -> Habit {
   match self {
     :crabapple => Habit {

@@ -1,0 +1,44 @@
+// What the page has to say: a hint while there's play, and then how the night ended.
+import icons { Icon }
+import ./play
+import ./rules/strain
+
+pub view Advice() {
+  <section class="advice {play.outcome.name}" role="status">
+    match play.outcome {
+      :lost => <Snapped/>
+      else => <p>{hint()}</p>
+    }
+  </section>
+}
+
+fn hint() -> Text {
+  night = play.night
+  if night.is_glazed() {
+    return "Every berry is sealed. Now the last drops have to freeze…"
+  }
+
+  if strain.tightest(night.burden) is some(gauge) and gauge.level() == :critical {
+    noun = night.tree.branches[gauge.branch].noun()
+    return "Careful. One more burst could snap the {noun} that's tagged {gauge.load}/{gauge.limit}."
+  }
+
+  if night.bursts == 0 { return play.kind.hint() }
+  match night.bursts / 3 % 3 {
+    0 => "A tag shows the drops that a branch carries, and the most that it can."
+    1 => "A long icicle leads the water off its twig, and drips it straight down."
+    else => "Ice bends a branch, which can open a way to whatever is below."
+  }
+}
+
+view Snapped() {
+  broken = play.night.tree.branches[play.night.burden.snapped.first() else return]
+
+  <h2>"The {broken.noun()} snapped"</h2>
+  <p>"It could carry {broken.limit} drops, and the ice came to {broken.limit + 1}."</p>
+  <div class="choices">
+    <button class="primary" on.click={play.undo()}>
+      <Icon name={icons.undo_2}/>"Take it back"
+    </button>
+  </div>
+}

@@ -1,0 +1,45 @@
+import test_tabs { css, role, wait }
+import ./driving { click_at, drops, let_freeze, open_game, painted_at }
+import ./rules/vector { xy }
+
+with test_tabs
+
+test "too much rain in one place brings a warning, then a snap, which can be taken back" {
+  set_time_limit(180s)
+  tab = open_game()
+  var was_warned = false
+  while not tab.is_visible("Take it back") {
+    click_at(tab, 260.0)
+    wait(1s)
+    if tab.has_text(role(:status), "could snap the limb") { was_warned = true }
+  }
+
+  expect was_warned
+  let_freeze(tab)
+  wait(2s)
+  expect tab.texts(css(".advice > :is(h2, p)"))
+    == ["The limb snapped", "It could carry 35 drops, and the ice came to 36."]
+  expect drops(tab)[2] >= 36
+  before = drops(tab)
+  click_at(tab, 600.0)
+  expect drops(tab) == before
+
+  tab.click("Take it back")
+  expect not tab.is_visible("The limb snapped") and drops(tab)[0] == 0 and drops(tab)[2] < 36
+}
+
+test "Undo and Start over clear the ice, and wait until there is some" {
+  tab = open_game()
+  expect tab.is_disabled("Undo") and tab.is_disabled("Start over")
+  click_at(tab, 28.0)
+  tab.click("Undo")
+  expect drops(tab) == [0, 0, 0] and tab.is_disabled("Undo")
+
+  click_at(tab, 28.0)
+  wait(500ms)
+  tab.click("Start over")
+  wait(3s)
+  expect drops(tab) == [0, 0, 0] and painted_at(tab, xy(28.0, 703.0)).a < 100
+  tab.click("Undo")
+  expect drops(tab) == [0, 0, 10]
+}
