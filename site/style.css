@@ -7,7 +7,7 @@
   --radius: 12px;
   --ink: #eef4ff;
   --soft-ink: #b9c8ec;
-  --glass: rgb(12 20 54 / 0.66);
+  --glass: rgb(14 20 58 / 0.78);
   --edge: rgb(190 215 255 / 0.2);
   --ice: #a9e0ff;
   --gold: #ffc35c;

@@ -7,7 +7,8 @@ pub view Advice() {
   <section class="advice {play.outcome.name}" role="status">
     match play.outcome {
       :lost => <Snapped/>
-      else => <p>{hint()}</p>
+      :won => <Sunrise/>
+      :playing => <p>{hint()}</p>
     }
   </section>
 }
@@ -28,6 +29,20 @@ fn hint() -> Text {
     0 => "A tag shows the drops that a branch carries, and the most that it can."
     1 => "A long icicle leads the water off its twig, and drips it straight down."
     else => "Ice bends a branch, which can open a way to whatever is below."
+  }
+}
+
+view Sunrise() {
+  <h2>"Sunrise"</h2>
+  <p>
+    "You glazed every berry in {play.night.bursts.with_noun("burst", "bursts")}, and the tree is whole."
+  </p>
+  if play.kind.next() is some(next) {
+    <div class="choices">
+      <button class="primary" on.click={play.start(next)}>
+        "Next tree"<Icon name={icons.arrow_right}/>
+      </button>
+    </div>
   }
 }
 

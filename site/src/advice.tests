@@ -1,5 +1,5 @@
 import test_tabs { css, role, wait }
-import ./driving { click_at, drops, let_freeze, open_game, painted_at }
+import ./driving { click_at, drops, glaze_crabapple, let_freeze, open_game, painted_at }
 import ./rules/vector { xy }
 
 with test_tabs
@@ -42,4 +42,24 @@ test "Undo and Start over clear the ice, and wait until there is some" {
   expect drops(tab) == [0, 0, 0] and painted_at(tab, xy(28.0, 703.0)).a < 100
   tab.click("Undo")
   expect drops(tab) == [0, 0, 10]
+}
+
+test "the sun rises on a glazed tree, and night falls again on the next" {
+  set_time_limit(180s)
+  tab = open_game()
+  glaze_crabapple(tab)
+  expect tab.texts(css(".advice > :is(h2, p)"))
+    == ["Sunrise", "You glazed every berry in 5 bursts, and the tree is whole."]
+  expect tab.count(css(".sealed")) == 3 and drops(tab).sum() == 50
+  click_at(tab, 300.0)
+  expect drops(tab).sum() == 50 and tab.is_disabled("Undo")
+  wait(6s)
+  morning = tab.color_at(css("#backdrop"), 900.0, 520.0)
+  expect morning.r > morning.b + 40
+
+  tab.click("Next tree")
+  wait(1.5s)
+  evening = tab.color_at(css("#backdrop"), 900.0, 520.0)
+  expect evening.b > evening.r + 40
+  expect tab.is_visible("Rowan") and tab.is_visible("0 of 4 sealed") and drops(tab) == [0, 0, 0]
 }

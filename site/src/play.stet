@@ -6,6 +6,9 @@ import ./rules/grip { Grip }
 import ./rules/orchard { Kind }
 import ./rules/vector { Vector }
 
+const sunrise_seconds = 6.0
+const nightfall_seconds = 1.0
+
 var game = Game(:crabapple)
 pub live kind = @game.kind
 pub live night = @game.night
@@ -14,6 +17,9 @@ pub live can_undo = @game.can_undo()
 
 pub var aim = Aim {}
 pub var shows_all_limits = false
+
+// This runs from 0 at night to 1 when the sun is up.
+pub var dawn = 0.0
 
 var grip: Grip? = none
 
@@ -30,6 +36,8 @@ pub fn start_over() { @game.start_over() }
 pub fn undo() { @game.undo() }
 
 pub fn advance(seconds: F64) {
+  rate = if @outcome == :won { 1.0 / sunrise_seconds } else { -1.0 / nightfall_seconds }
+  @dawn = (@dawn + rate * seconds).clamp(0.0, 1.0)
   if @game.night.is_still() { return }
   @unspent_seconds += seconds
   while @unspent_seconds >= tick_seconds {

@@ -2,18 +2,11 @@
 import browser
 import ./camera { Camera }
 import ./paint/backdrop
-import ./paint/berries
 import ./paint/brush { Pen }
-import ./paint/ice
 import ./paint/light { Light }
-import ./paint/rain
-import ./paint/tags
-import ./paint/wood
-import ./paint/wreck
+import ./paint/scene { Scene }
 import ./play
-import ./rules/strain
 import ./rules/vector { Vector, xy }
-import ./tag_layout
 
 // Finer screens than this cost much more to paint, and look no better.
 const finest_pixel_ratio = 2.0
@@ -56,7 +49,7 @@ fn animate(stage: HTMLElement) {
     play.advance(min((now - last_frame) / 1000.0, longest_frame))
     last_frame = now
     lens = measure(stage)
-    light = Light { dawn: 0.0 }
+    light = Light { dawn: play.dawn }
     ratio = min(window.device_pixel_ratio, finest_pixel_ratio)
     if painted != (lens, light, ratio) {
       prepare(back, lens, ratio)
@@ -70,23 +63,16 @@ fn animate(stage: HTMLElement) {
 }
 
 fn paint_scene(pen: Pen, lens: Camera, light: Light, seconds: F64) {
-  sight = play.aim.trace(play.night.world())
-  gauges = strain.shown(play.night.burden, sight.branch, play.shows_all_limits)
-  ice.paint_behind(pen, play.night, light)
-  wood.paint(pen, play.night.course, light)
-  ice.paint_in_front(pen, play.night, light)
-  wreck.paint(pen, play.night, light)
-  tags.veins(pen, play.night.course, gauges)
-  lettering = max(11.0, smallest_lettering / lens.scale)
-  tags.paint(
-    pen,
-    tag_layout.arrange(play.night, gauges, lettering, play.shows_all_limits),
-    lettering,
-  )
-  berries.paint(pen, play.night, light)
-  if play.night.can_release() { rain.guide(pen, sight.path, seconds) }
-  rain.drops(pen, play.night)
-  rain.cloud(pen, play.aim.cloud(), seconds)
+  scene = Scene {
+    night: play.night,
+    aim: play.aim,
+    light,
+    shows_all_limits: play.shows_all_limits,
+    lettering: max(11.0, smallest_lettering / lens.scale),
+    seconds,
+  }
+
+  scene.paint(pen)
 }
 
 fn measure(stage: HTMLElement) -> Camera {

@@ -18,7 +18,7 @@ pub fn paint(pen: Pen, camera: Camera, light: Light) {
   pines(pen, camera, near, light)
   hill(pen, camera, near, light.css(:near_hill))
   snowfield(pen, camera, light)
-  brush.glow(pen, sun_at(light), 420.0, rgb(0xffd9a0), light.sunshine() * 0.55)
+  brush.glow(pen, sun_at(light), 300.0, rgb(0xfff8e0), light.sunshine() * 0.7)
 }
 
 fn sky(pen: Pen, camera: Camera, light: Light) {

@@ -3,26 +3,26 @@ import browser
 import ../rules/course { Bough, Course, Peg }
 import ../rules/night { Night }
 import ../rules/tree { ground_level }
-import ../rules/vector { Vector, heading, xy }
+import ../rules/vector { Vector, heading, mix, xy }
 import ./brush { Pen, Rib, scatter }
 import ./light { Light }
 
 // Most of the ice goes behind the wood, so that the bark still shows dark through it.
 pub fn paint_behind(pen: Pen, night: Night, light: Light) {
   add_sleeves(pen, night.course)
-  fill_as_ice(pen, light, 0.7)
+  fill_as_ice(pen, light, mix(0.7, 0.9, light.dawn))
   pen.begin_path()
   for peg in icicles(night.course) {
     add_icicle(pen, peg.at + xy(0.0, peg.radius), peg.icicle_tip(), peg.icicle_radius())
   }
 
-  fill_as_ice(pen, light, 0.72)
+  fill_as_ice(pen, light, mix(0.72, 0.9, light.dawn))
 }
 
 pub fn paint_in_front(pen: Pen, night: Night, light: Light) {
   puddles(pen, night.ground, light)
   add_sleeves(pen, night.course)
-  brush.fill(pen, light.css(:ice, opacity: 0.16))
+  brush.fill(pen, light.css(:ice, opacity: mix(0.16, 0.07, light.dawn)))
 
   pen.begin_path()
   for run in sleeves(night.course) {

@@ -1,5 +1,6 @@
 // Paints the wood that's standing, and its shadow.
 import browser
+import math { pi }
 import ../rules/course { Bough, Course, Peg }
 import ../rules/tree { ground_level }
 import ../rules/vector { Vector, heading, mix, xy }
@@ -63,17 +64,20 @@ fn shadow(pen: Pen, shape: Course, light: Light) {
 
 // Snow has banked up round the foot of the trunk.
 fn drift(pen: Pen, light: Light) {
-  foot = tree.root
   pen.begin_path()
-  pen.move_to(foot.x - 46.0, foot.y + 3.0)
-  pen.bezier_curve_to(
-    foot.x - 18.0,
-    foot.y - 8.0,
-    foot.x + 8.0,
-    foot.y - 2.0,
-    foot.x + 46.0,
-    foot.y + 2.0,
-  )
-  pen.quadratic_curve_to(foot.x, foot.y + 7.0, foot.x - 46.0, foot.y + 3.0)
-  brush.fill(pen, light.color(:snow).toward(light.color(:deep_snow), 0.24).css())
+  for (x, width, height) in [(-17.0, 17.0, 4.5), (2.0, 15.0, 3.0), (19.0, 15.0, 5.0)] {
+    pen.move_to(tree.root.x + x + width, ground_level + 1.0)
+    pen.ellipse(
+      tree.root.x + x,
+      ground_level + 1.0,
+      width,
+      height,
+      0,
+      0,
+      pi,
+      counterclockwise: true,
+    )
+  }
+
+  brush.fill(pen, light.color(:snow).toward(light.color(:deep_snow), 0.12).css())
 }

@@ -82,9 +82,9 @@ pub fn Night.is_pouring(self) -> Bool { @water.any(wet => wet.age < wet.delay) }
 
 pub fn Night.is_still(self) -> Bool { @water.is_empty() and @course.is_still }
 
-pub fn Night.can_release(self) -> Bool {
-  @burden.snapped.is_empty() and not @is_glazed() and not @is_pouring()
-}
+pub fn Night.takes_more_rain(self) -> Bool { @burden.snapped.is_empty() and not @is_glazed() }
+
+pub fn Night.can_release(self) -> Bool { @takes_more_rain() and not @is_pouring() }
 
 pub fn Night.release(edit self, from: Aim) -> Bool {
   claim result == (old self).can_release()
