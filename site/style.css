@@ -28,7 +28,7 @@ main {
   -webkit-user-select: none;
 }
 
-canvas { position: absolute; inset: 0; width: 100%; height: 100%; }
+main > canvas { position: absolute; inset: 0; width: 100%; height: 100%; }
 #stage { grid-area: stage; position: relative; touch-action: none; cursor: crosshair; }
 
 main > header, main > footer {
@@ -83,6 +83,15 @@ h2 { font-family: var(--font-heading); font-size: 1.25rem; font-weight: 400; }
 .choices { display: flex; flex-wrap: wrap; gap: 6px; margin-top: 4px; }
 .choices button { flex: 1; }
 
+.advice h2 { display: flex; align-items: center; justify-content: space-between; }
+.advice.won { border-color: var(--gold); }
+.advice.won .primary { background: var(--gold); color: #2a1800; }
+
+.stars { display: inline-flex; gap: 0.1em; color: rgb(185 200 236 / 0.5); }
+.stars span { display: flex; }
+.stars svg { width: 1em; height: 1em; }
+.stars .earned svg { color: var(--gold); fill: var(--gold); }
+
 /* The controls */
 nav { display: grid; grid-template-columns: repeat(3, 1fr); gap: 6px; margin-top: auto; }
 
@@ -99,3 +108,17 @@ nav button:hover:enabled { background: rgb(36 54 112 / 0.85); }
 nav button[aria-pressed="true"] { border-color: var(--ice); color: var(--ice); }
 nav button:disabled { opacity: 1; color: rgb(185 200 236 / 0.45); }
 nav svg { width: 18px; height: 18px; }
+
+/* The dialogs */
+dialog { background: #141d48; color: var(--ink); border: 1px solid var(--edge); }
+dialog::backdrop { background: rgb(5 9 28 / 0.6); }
+.heading { display: flex; align-items: center; justify-content: space-between; }
+.heading h2 { font-size: 1.6rem; }
+
+dialog.picker { width: min(760px, 100vw - 24px); max-width: none; }
+.trees { display: grid; grid-template-columns: repeat(auto-fit, minmax(max(130px, 30%), 1fr)); gap: 14px; }
+.trees button { display: grid; gap: 2px; align-content: start; justify-content: stretch; padding: 0; text-align: start; }
+.trees canvas { width: 100%; margin-bottom: 5px; border-radius: 10px; border: 2px solid transparent; }
+.trees button:hover canvas { border-color: var(--soft-ink); }
+.trees [aria-current="true"] canvas { border-color: var(--ice); }
+.trees small { display: flex; flex-wrap: wrap; align-items: center; gap: 0 6px; color: var(--soft-ink); }

@@ -1,13 +1,15 @@
 // What the page has to say: a hint while there's play, and then how the night ended.
 import icons { Icon }
 import ./play
+import ./rules/records
 import ./rules/strain
+import ./tally
 
-pub view Advice() {
+pub view Advice(on.choose_tree) {
   <section class="advice {play.outcome.name}" role="status">
     match play.outcome {
       :lost => <Snapped/>
-      :won => <Sunrise/>
+      :won => <Sunrise on.choose_tree={on.choose_tree()}/>
       :playing => <p>{hint()}</p>
     }
   </section>
@@ -32,18 +34,20 @@ fn hint() -> Text {
   }
 }
 
-view Sunrise() {
-  <h2>"Sunrise"</h2>
+view Sunrise(on.choose_tree) {
+  <h2>"Sunrise"<tally.Stars count={records.stars(play.kind, play.night.bursts)}/></h2>
   <p>
     "You glazed every berry in {play.night.bursts.with_noun("burst", "bursts")}, and the tree is whole."
   </p>
-  if play.kind.next() is some(next) {
-    <div class="choices">
+  <div class="choices">
+    if play.kind.next() is some(next) {
       <button class="primary" on.click={play.start(next)}>
         "Next tree"<Icon name={icons.arrow_right}/>
       </button>
-    </div>
-  }
+    } else {
+      <button class="primary" on.click={on.choose_tree()}>"See all your trees"</button>
+    }
+  </div>
 }
 
 view Snapped() {

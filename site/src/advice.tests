@@ -57,9 +57,16 @@ test "the sun rises on a glazed tree, and night falls again on the next" {
   morning = tab.color_at(css("#backdrop"), 900.0, 520.0)
   expect morning.r > morning.b + 40
 
+  expect tab.is_visible(role(:img, "3 of 3 stars"))
+
   tab.click("Next tree")
   wait(1.5s)
   evening = tab.color_at(css("#backdrop"), 900.0, 520.0)
   expect evening.b > evening.r + 40
   expect tab.is_visible("Rowan") and tab.is_visible("0 of 4 sealed") and drops(tab) == [0, 0, 0]
+
+  tab.reload()
+  expect tab.is_visible("Rowan")
+  tab.click("Trees")
+  expect tab.texts(css(".trees small"))[..2] == ["Best 5 · par 6", "4 berries · par 8"]
 }

@@ -1,8 +1,11 @@
 import icons { Icon }
 import ./advice { Advice }
+import ./picker { Picker }
 import ./play
 import ./stage { Stage }
 import ./tally
+
+var is_choosing = false
 
 view Page() {
   <main class="dark">
@@ -20,7 +23,7 @@ view Page() {
       </section>
     </header>
     <footer>
-      <Advice/>
+      <Advice on.choose_tree={@is_choosing = true}/>
       <nav aria-label="Controls">
         <button disabled={not play.can_undo} on.click={play.undo()}>
           <Icon name={icons.undo_2}/>"Undo"
@@ -31,7 +34,9 @@ view Page() {
         <button aria-pressed={play.shows_all_limits} on.click={play.toggle_limits()}>
           <Icon name={icons.weight}/>"Limits"
         </button>
+        <button on.click={@is_choosing = true}><Icon name={icons.trees}/>"Trees"</button>
       </nav>
     </footer>
+    if @is_choosing { <Picker on.close={@is_choosing = false}/> }
   </main>
 }

@@ -5,11 +5,12 @@ import ./rules/game { Game }
 import ./rules/grip { Grip }
 import ./rules/orchard { Kind }
 import ./rules/vector { Vector }
+import ./saved
 
 const sunrise_seconds = 6.0
 const nightfall_seconds = 1.0
 
-var game = Game(:crabapple)
+var game = Game(saved.records.first_unglazed())
 pub live kind = @game.kind
 pub live night = @game.night
 pub live outcome = @game.night.outcome()
@@ -44,6 +45,12 @@ pub fn advance(seconds: F64) {
     @unspent_seconds -= tick_seconds
     _ = @game.tick()
   }
+}
+
+task keep_record {
+  run while @outcome == :won
+
+  saved.add_record(@kind, @night.bursts)
 }
 
 pub fn release() { _ = @game.release(@aim) }

@@ -1,4 +1,5 @@
 // The figures that say how the night is going.
+import icons { Icon }
 import ./play
 import ./rules/coat
 import ./rules/strain
@@ -54,4 +55,12 @@ pub view Drops() {
     <div><dt>"On the tree"</dt><dd>"{play.night.burden.ice.size}"</dd></div>
     <div><dt>"On the ground"</dt><dd>"{play.night.ground.size}"</dd></div>
   </dl>
+}
+
+pub view Stars(count: Int) {
+  <span class="stars" role="img" aria-label="{count} of 3 stars">
+    for star in 1..=3 {
+      <span class.earned={star <= count}><Icon name={icons.star}/></span>
+    }
+  </span>
 }

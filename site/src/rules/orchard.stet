@@ -101,4 +101,6 @@ pub fn Kind.grow(self) -> Tree {
   growth.grow(@habit(), @seed, berries)
 }
 
+pub fn Kind.berry_count(self) -> Int { berries_of(self).size }
+
 pub fn Kind.next(self) -> Kind? { Kind.all.get(Int(self) + 1) }

@@ -1,0 +1,62 @@
+// The dialog in which to choose a tree.
+import browser
+import icons { Icon }
+import widgets/dialog
+import ./paint/portrait
+import ./play
+import ./rules/orchard { Kind }
+import ./rules/records
+import ./saved
+import ./tally
+
+pub view Picker(on.close) {
+  <dialog.Dialog class="picker" aria-label="Choose a tree" on.close={on.close()}>
+    <div class="heading">
+      <h2>"Choose a tree"</h2>
+      <button class="ghost icon" aria-label="Close" on.click={on.close()}>
+        <Icon name={icons.x}/>
+      </button>
+    </div>
+    <div class="trees">
+      for kind in Kind.all {
+        <Choice
+          kind={kind}
+          on.choose={
+            // Choosing the tree that's in play only goes back to it.
+            if kind != play.kind { play.start(kind) }
+            on.close()
+          }
+        />
+      }
+    </div>
+  </dialog.Dialog>
+}
+
+view Choice(kind: Kind, on.choose) {
+  live best = saved.records.best(kind)
+
+  <button
+    class="plain"
+    aria-current={kind == play.kind}
+    autofocus={kind == play.kind}
+    on.click={on.choose()}
+  >
+    <canvas
+      key={@best is none}
+      width={portrait.width}
+      height={portrait.height}
+      aria-hidden="true"
+      on.mount={
+        if element.get_context("2d") is some(pen) { portrait.paint(pen, kind, @best is not none) }
+      }
+    ></canvas>
+    <b>{kind.title}</b>
+    if @best is some(bursts) {
+      <small>
+        <tally.Stars count={records.stars(kind, bursts)}/>"Best {bursts} · par {kind.par}"
+      </small>
+    } else {
+      <small>"{kind.berry_count()} berries · par {kind.par}"</small>
+    }
+  </button>
+}
