@@ -29,7 +29,7 @@ main {
 }
 
 main > canvas { position: absolute; inset: 0; width: 100%; height: 100%; }
-#stage { grid-area: stage; position: relative; touch-action: none; cursor: crosshair; }
+#stage { grid-area: stage; position: relative; touch-action: none; cursor: crosshair; outline: none; }
 
 main > header, main > footer {
   position: relative;
@@ -122,3 +122,12 @@ dialog.picker { width: min(760px, 100vw - 24px); max-width: none; }
 .trees button:hover canvas { border-color: var(--soft-ink); }
 .trees [aria-current="true"] canvas { border-color: var(--ice); }
 .trees small { display: flex; flex-wrap: wrap; align-items: center; gap: 0 6px; color: var(--soft-ink); }
+
+dialog.help { width: min(620px, 100vw - 24px); max-width: none; }
+.help ul { display: grid; gap: 9px; list-style: none; color: var(--soft-ink); }
+.help li { margin: 0; }
+.help b { color: var(--ink); }
+.help .shortcuts { display: block; columns: 2 210px; column-gap: 32px; margin-top: 18px; font-size: 0.85rem; }
+.help .shortcuts * { border-color: var(--edge); }
+.help kbd { color: var(--ice); }
+@media (hover: none) { .help .shortcuts { display: none; } }

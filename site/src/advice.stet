@@ -1,15 +1,16 @@
 // What the page has to say: a hint while there's play, and then how the night ended.
 import icons { Icon }
+import ./controls
 import ./play
 import ./rules/records
 import ./rules/strain
 import ./tally
 
-pub view Advice(on.choose_tree) {
+pub view Advice() {
   <section class="advice {play.outcome.name}" role="status">
     match play.outcome {
       :lost => <Snapped/>
-      :won => <Sunrise on.choose_tree={on.choose_tree()}/>
+      :won => <Sunrise/>
       :playing => <p>{hint()}</p>
     }
   </section>
@@ -34,7 +35,7 @@ fn hint() -> Text {
   }
 }
 
-view Sunrise(on.choose_tree) {
+view Sunrise() {
   <h2>"Sunrise"<tally.Stars count={records.stars(play.kind, play.night.bursts)}/></h2>
   <p>
     "You glazed every berry in {play.night.bursts.with_noun("burst", "bursts")}, and the tree is whole."
@@ -45,7 +46,7 @@ view Sunrise(on.choose_tree) {
         "Next tree"<Icon name={icons.arrow_right}/>
       </button>
     } else {
-      <button class="primary" on.click={on.choose_tree()}>"See all your trees"</button>
+      <button class="primary" on.click={controls.run(:trees)}>"See all your trees"</button>
     }
   </div>
 }

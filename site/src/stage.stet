@@ -1,6 +1,7 @@
 // The picture that fills the window, and the loop that keeps it moving.
 import browser
 import ./camera { Camera }
+import ./controls
 import ./paint/backdrop
 import ./paint/brush { Pen }
 import ./paint/light { Light }
@@ -23,8 +24,14 @@ pub view Stage() {
   <canvas id="scene" aria-hidden="true"></canvas>
   <div
     id="stage"
-    role="img"
-    aria-label="The tree"
+    role="application"
+    aria-label="The tree. Arrow keys move the cloud, and Space releases a burst."
+    tabindex="0"
+    autofocus
+    on.keydown={
+      event.stop_propagation()
+      controls.press(event)
+    }
     on.mount={await animate(element)}
     on.pointerdown={if event.button == 0 { play.grab(event.id, in_scene(event)) }}
     on.pointermove={play.point(event.id, in_scene(event))}

@@ -4,8 +4,20 @@ import ./play
 import ./rules/coat
 import ./rules/strain
 
+pub view Score() {
+  <section class="score" aria-label="Tonight's tree">
+    <div class="title">
+      <h2>{play.kind.title}</h2>
+      <p>"{play.night.bursts.with_noun("burst", "bursts")} · par {play.kind.par}"</p>
+    </div>
+    <Berries/>
+    <Strain/>
+    <Drops/>
+  </section>
+}
+
 // Each berry, with a ring that closes as the ice does.
-pub view Berries() {
+view Berries() {
   live count = play.night.tree.berries.size
 
   <div class="berries">
@@ -31,7 +43,7 @@ pub view Berries() {
 }
 
 // The branch that's nearest to snapping.
-pub view Strain() {
+view Strain() {
   live tightest = strain.tightest(play.night.burden)
 
   <div class="strain {@tightest?.level().name else "easy"}">
@@ -48,8 +60,8 @@ pub view Strain() {
   </div>
 }
 
-// Where every drop that has left the cloud is now.
-pub view Drops() {
+// Where every drop that has been released is now.
+view Drops() {
   <dl class="drops" aria-label="Drops">
     <div><dt>"Falling"</dt><dd>"{play.night.water.size}"</dd></div>
     <div><dt>"On the tree"</dt><dd>"{play.night.burden.ice.size}"</dd></div>

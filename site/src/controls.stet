@@ -1,0 +1,92 @@
+// The buttons and the keys, which run the same commands.
+import icons { Icon }
+import widgets/shortcuts { Command }
+import ./play
+
+pub type Popup = picker | help
+
+pub type Action =
+  | left
+  | right
+  | slant_left
+  | slant_right
+  | rain
+  | cancel
+  | undo
+  | start_over
+  | limits
+  | trees
+  | help
+
+pub const commands: List<Command<Action>> = [
+  Command { id: :left, label: "Move left", keys: "left" },
+  Command { id: :right, label: "Move right", keys: "right" },
+  Command { id: :slant_left, label: "Slant left", keys: "shift+left" },
+  Command { id: :slant_right, label: "Slant right", keys: "shift+right" },
+  Command { id: :rain, label: "Release a burst", keys: "space" },
+  Command { id: :cancel, label: "Cancel a drag", keys: "escape" },
+  Command { id: :undo, label: "Undo", keys: "z" },
+  Command { id: :start_over, label: "Start over", keys: "r" },
+  Command { id: :limits, label: "Show every limit", keys: "l" },
+  Command { id: :trees, label: "Choose a tree", keys: "t" },
+  Command { id: :help, label: "Help", keys: "?" },
+]
+
+const stride = 8
+const slant_stride = 2
+
+pub var popup: Popup? = none
+var listener = shortcuts.Listener()
+
+fn open(dialog: Popup) {
+  play.drop_grip()
+  @popup = dialog
+}
+
+pub fn close_popup() { @popup = none }
+
+pub fn run(action: Action) {
+  match action {
+    :left => steer(-stride, 0)
+    :right => steer(stride, 0)
+    :slant_left => steer(0, -slant_stride)
+    :slant_right => steer(0, slant_stride)
+    :rain => play.release()
+    :cancel => play.drop_grip()
+    :undo => play.undo()
+    :start_over => play.start_over()
+    :limits => play.toggle_limits()
+    :trees => open(:picker)
+    :help => open(:help)
+  }
+}
+
+// The focus goes to the stage, so that Space then rains and doesn't press a button.
+fn steer(x: Int, slant: Int) {
+  play.nudge(x, slant)
+  Window.focus("stage")
+}
+
+// Space is left to a button that has the focus. Only steering repeats while a key is held, since a
+// stream of bursts would soon snap something.
+pub fn press(key: KeyEvent) {
+  available = commands.filter(command => command.id != :rain or key.target_is_self)
+  action = @listener.press(key, available) else return
+  if not key.repeat or action is :left | :right | :slant_left | :slant_right { run(action) }
+}
+
+pub view Buttons() {
+  <nav aria-label="Controls">
+    <button disabled={not play.can_undo} on.click={run(:undo)}>
+      <Icon name={icons.undo_2}/>"Undo"
+    </button>
+    <button disabled={play.night.bursts == 0} on.click={run(:start_over)}>
+      <Icon name={icons.refresh_cw}/>"Start over"
+    </button>
+    <button aria-pressed={play.shows_all_limits} on.click={run(:limits)}>
+      <Icon name={icons.weight}/>"Limits"
+    </button>
+    <button on.click={run(:trees)}><Icon name={icons.trees}/>"Trees"</button>
+    <button on.click={run(:help)}><Icon name={icons.info}/>"Help"</button>
+  </nav>
+}

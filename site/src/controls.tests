@@ -1,0 +1,64 @@
+import test_tabs { BrowserTab, role, wait }
+import ./driving { drops, let_freeze, open_game, painted_at, stage }
+import ./rules/vector { xy }
+
+with test_tabs
+
+fn press_times(tab: BrowserTab, key: Str, times: Int) {
+  for _ in 0..times { tab.press(key) }
+}
+
+test "the keys move the cloud, slant the rain, release it and take it back" {
+  tab = open_game()
+  tab.point_at(stage, 100.0, 400.0)
+  press_times(tab, "left", 4)
+  press_times(tab, "shift+left", 10)
+  wait(500ms)
+  expect painted_at(tab, xy(68.0, 45.0)).a == 255 and painted_at(tab, xy(125.0, 55.0)).a < 255
+  tab.press("space")
+  let_freeze(tab)
+
+  // At 20 degrees the rain goes about 89 to the left each second, and it falls for 1.63 seconds.
+  expect drops(tab) == [0, 0, 10] and painted_at(tab, xy(-77.0, 703.0)).a > 200
+  tab.press("z")
+  expect drops(tab) == [0, 0, 0]
+}
+
+test "holding Space releases one burst" {
+  tab = open_game()
+  tab.key_down("space")
+  wait(1s)
+  tab.key_repeat("space")
+  tab.key_up("space")
+  expect drops(tab).sum() == 10
+}
+
+test "Space presses a button that has the focus, and rains again once the cloud is steered" {
+  tab = open_game()
+  tab.focus("Limits")
+  tab.press("space")
+  expect tab.attribute("Limits", "aria-pressed") == "true" and drops(tab).sum() == 0
+  tab.press("left")
+  tab.press("space")
+  expect tab.attribute("Limits", "aria-pressed") == "true" and drops(tab).sum() == 10
+}
+
+test "Escape calls off a drag" {
+  tab = open_game()
+  tab.point_at(stage, 100.0, 400.0)
+  tab.pointer_down()
+  tab.point_at(stage, 200.0, 400.0)
+  tab.press("escape")
+  tab.pointer_up()
+  expect drops(tab).sum() == 0
+}
+
+test "the game's keys do nothing while the help is open" {
+  tab = open_game()
+  tab.press("space")
+  tab.press("?")
+  expect tab.has_text(role(:dialog), "release 10 drops")
+  tab.press("z")
+  tab.press("escape")
+  expect not tab.is_visible(role(:dialog)) and drops(tab).sum() == 10
+}
