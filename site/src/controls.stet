@@ -2,6 +2,7 @@
 import icons { Icon }
 import widgets/shortcuts { Command }
 import ./play
+import ./sound
 
 pub type Popup = picker | help
 
@@ -16,6 +17,7 @@ pub type Action =
   | start_over
   | limits
   | trees
+  | sound
   | help
 
 pub const commands: List<Command<Action>> = [
@@ -29,6 +31,7 @@ pub const commands: List<Command<Action>> = [
   Command { id: :start_over, label: "Start over", keys: "r" },
   Command { id: :limits, label: "Show every limit", keys: "l" },
   Command { id: :trees, label: "Choose a tree", keys: "t" },
+  Command { id: :sound, label: "Sound on or off", keys: "m" },
   Command { id: :help, label: "Help", keys: "?" },
 ]
 
@@ -57,6 +60,7 @@ pub fn run(action: Action) {
     :start_over => play.start_over()
     :limits => play.toggle_limits()
     :trees => open(:picker)
+    :sound => sound.toggle()
     :help => open(:help)
   }
 }
@@ -87,6 +91,9 @@ pub view Buttons() {
       <Icon name={icons.weight}/>"Limits"
     </button>
     <button on.click={run(:trees)}><Icon name={icons.trees}/>"Trees"</button>
+    <button aria-pressed={sound.is_on} on.click={run(:sound)}>
+      <Icon name={if sound.is_on { icons.volume_2 } else { icons.volume_x }}/>"Sound"
+    </button>
     <button on.click={run(:help)}><Icon name={icons.info}/>"Help"</button>
   </nav>
 }

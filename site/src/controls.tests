@@ -62,3 +62,13 @@ test "the game's keys do nothing while the help is open" {
   tab.press("escape")
   expect not tab.is_visible(role(:dialog)) and drops(tab).sum() == 10
 }
+
+test "the sound stays off after a reload" {
+  tab = open_game()
+  expect tab.attribute("Sound", "aria-pressed") == "true"
+  tab.click("Sound")
+  tab.reload()
+  expect tab.attribute("Sound", "aria-pressed") == "false"
+  tab.press("m")
+  expect tab.attribute("Sound", "aria-pressed") == "true"
+}

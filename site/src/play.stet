@@ -1,4 +1,6 @@
 // The game in progress, and all that a player can do to it.
+import ./notes
+import ./paint/sparks { Spark }
 import ./rules/aim { Aim }
 import ./rules/course { tick_seconds }
 import ./rules/game { Game }
@@ -6,6 +8,7 @@ import ./rules/grip { Grip }
 import ./rules/orchard { Kind }
 import ./rules/vector { Vector }
 import ./saved
+import ./sound
 
 const sunrise_seconds = 6.0
 const nightfall_seconds = 1.0
@@ -21,6 +24,7 @@ pub var shows_all_limits = false
 
 // This runs from 0 at night to 1 when the sun is up.
 pub var dawn = 0.0
+pub var sparks: List<Spark> = []
 
 var grip: Grip? = none
 
@@ -39,21 +43,29 @@ pub fn undo() { @game.undo() }
 pub fn advance(seconds: F64) {
   rate = if @outcome == :won { 1.0 / sunrise_seconds } else { -1.0 / nightfall_seconds }
   @dawn = (@dawn + rate * seconds).clamp(0.0, 1.0)
+  if not @sparks.is_empty() { sparks.fade(edit @sparks, seconds) }
   if @game.night.is_still() { return }
   @unspent_seconds += seconds
   while @unspent_seconds >= tick_seconds {
     @unspent_seconds -= tick_seconds
-    _ = @game.tick()
+    for happening in @game.tick() {
+      @sparks.push(Spark(happening))
+      sound.play(notes.of(happening))
+    }
   }
 }
 
-task keep_record {
+task greet_the_sun {
   run while @outcome == :won
 
   saved.add_record(@kind, @night.bursts)
+  sound.play(notes.sunrise())
 }
 
-pub fn release() { _ = @game.release(@aim) }
+pub fn release() {
+  sound.wake()
+  _ = @game.release(@aim)
+}
 
 pub fn toggle_limits() { @shows_all_limits = not @shows_all_limits }
 

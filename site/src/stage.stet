@@ -72,6 +72,7 @@ fn animate(stage: HTMLElement) {
 fn paint_scene(pen: Pen, lens: Camera, light: Light, seconds: F64) {
   scene = Scene {
     night: play.night,
+    sparks: play.sparks,
     aim: play.aim,
     light,
     shows_all_limits: play.shows_all_limits,

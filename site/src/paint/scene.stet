@@ -11,6 +11,7 @@ import ./ice
 import ./light { Light }
 import ./rain
 import ./robin
+import ./sparks { Spark }
 import ./sunrise
 import ./tags
 import ./wood
@@ -19,6 +20,7 @@ import ./wreck
 // `seconds` drives whatever twinkles or drifts, and `lettering` is the height of the tags' text.
 pub data Scene {
   night: read Night,
+  sparks: [Spark],
   aim: Aim,
   light: Light,
   shows_all_limits: Bool,
@@ -37,6 +39,7 @@ pub fn Scene.paint(self, pen: Pen) {
   robin.paint(pen, @night, @light.sunshine(), @seconds)
   @paint_aids(pen)
   rain.drops(pen, @night)
+  for spark in @sparks { spark.paint(pen) }
   @paint_cloud(pen)
 }
 
