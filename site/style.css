@@ -131,3 +131,61 @@ dialog.help { width: min(620px, 100vw - 24px); max-width: none; }
 .help .shortcuts * { border-color: var(--edge); }
 .help kbd { color: var(--ice); }
 @media (hover: none) { .help .shortcuts { display: none; } }
+
+/* A low window has a tighter panel. */
+@media (max-height: 700px) {
+  main > header, main > footer { gap: 8px; padding-left: 14px; }
+  main > header { padding-top: 12px; }
+  main > footer { padding-block: 8px 12px; }
+  h1 span { display: inline; font-size: 1.6rem; }
+  .score { gap: 8px; padding: 10px 14px; }
+  .title, .berries { display: flex; align-items: center; justify-content: space-between; gap: 6px; }
+  .berries ul { gap: 2px; }
+  .berries svg { width: 25px; height: 25px; }
+  .advice { gap: 4px; padding: 9px 14px; }
+  nav { grid-template-columns: repeat(6, auto); gap: 3px; }
+  nav button { padding-inline: 3px; font-size: 0.68rem; border-radius: 10px; }
+}
+
+/* A phone on its side has no room for the title, and what's left may have to scroll. */
+@media (max-height: 470px) {
+  h1 { position: absolute; clip-path: inset(50%); }
+  h2 { font-size: 1.05rem; }
+  main { grid-template-rows: auto minmax(0, 1fr); }
+  main > footer { overflow-y: auto; }
+  .score, .advice { gap: 3px; padding-block: 6px; font-size: 0.78rem; }
+  .drops div { display: flex; align-items: baseline; gap: 4px; }
+  .drops dd { font-size: 0.8rem; }
+  .drops dt { font-size: 0.68rem; }
+}
+
+/* An upright window has the score above the tree, and the controls below. The footer keeps one
+   height, so that the tree doesn't jump when the advice changes. */
+@media (max-aspect-ratio: 1/1) {
+  main { grid-template: "header" auto "stage" minmax(0, 1fr) "footer" 158px / 100%; }
+  main > header, main > footer { gap: 8px; padding: 10px; }
+  main > footer { justify-content: end; padding-top: 0; }
+  h1 { text-align: center; }
+  h1 span { display: inline; font-size: 1.6rem; }
+
+  .score { grid-template-columns: 1fr 1.3fr; gap: 8px 16px; padding: 9px 12px; font-size: 0.75rem; align-items: center; }
+  .title, .berries { display: grid; justify-content: stretch; gap: 0; }
+  .berries { justify-items: end; }
+  .berries ul { gap: 2px; }
+  .berries svg { width: 24px; height: 24px; }
+  .strain .unit { display: none; }
+  .drops { gap: 8px; }
+  .drops dt { font-size: 0.68rem; white-space: nowrap; }
+  .drops dd { font-size: 0.9rem; }
+
+  .advice { flex: 1; align-content: center; gap: 2px 10px; padding: 8px 12px; font-size: 0.85rem; }
+  .advice:not(.playing) { grid-template: "heading choices" "words choices" / 1fr auto; }
+  .advice h2 { justify-content: start; gap: 10px; }
+  .choices { grid-area: choices; align-self: center; margin: 0; }
+  nav { grid-template-columns: repeat(6, 1fr); gap: 4px; margin: 0; }
+  nav button { font-size: 0.68rem; }
+}
+
+@media (prefers-reduced-motion: reduce) {
+  .bar div, .berries .coat { transition: none; }
+}

@@ -65,7 +65,10 @@ fn animate(stage: HTMLElement) {
     }
 
     prepare(front, lens, ratio)
-    paint_scene(front, lens, light, now / 1000.0)
+
+    // Nothing twinkles or drifts for someone who has asked for less motion.
+    is_calm = Window.matches_media("(prefers-reduced-motion: reduce)")
+    paint_scene(front, lens, light, if is_calm { 0.0 } else { now / 1000.0 })
   }
 }
 

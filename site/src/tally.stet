@@ -49,8 +49,8 @@ view Strain() {
   <div class="strain {@tightest?.level().name else "easy"}">
     if @tightest is some(gauge) {
       <p>
-        <span>"Fullest {play.night.tree.branches[gauge.branch].noun()}"</span>
-        <b>"{gauge.load} of {gauge.limit} drops"</b>
+        <span>"Riskiest {play.night.tree.branches[gauge.branch].noun()}"</span>
+        <b>"{gauge.load} of {gauge.limit}"<span class="unit">" drops"</span></b>
       </p>
       <div class="bar"><div style.width="{gauge.load * 100 / gauge.limit}%"></div></div>
     } else {

@@ -51,7 +51,7 @@ fn tag_color(tab: BrowserTab, night: Night, gauges: [Gauge], branch: Size) -> Te
   painted_at(tab, tags[index].area.center - vector.xy(0.0, 5.8))
 }
 
-test "the fullest branch is named with its load and limit, and is tagged on the tree" {
+test "the riskiest branch is named with its load and limit, and is tagged on the tree" {
   set_time_limit(120s)
   tab = open_game()
   for _ in 0..5 {
@@ -66,7 +66,7 @@ test "the fullest branch is named with its load and limit, and is tagged on the 
   limb = 5
   load = night.burden.ice.count(piece => burden.carries(night.burden.limbs, limb, piece.branch))
   expect 18 <= load <= 25
-  expect tab.texts(css(".strain.heavy p > *")) == ["Fullest limb", "{load} of 35 drops"]
+  expect tab.texts(css(".strain.heavy p > *")) == ["Riskiest limb", "{load} of 35 drops"]
   color = tag_color(tab, night, strain.shown(night.burden, none, false), limb)
   expect (color.r, color.g, color.b) == (0xff, 0xc3, 0x5c)
 }
