@@ -29,7 +29,13 @@ main {
 }
 
 main > canvas { position: absolute; inset: 0; width: 100%; height: 100%; }
-#stage { grid-area: stage; position: relative; touch-action: none; cursor: crosshair; outline: none; }
+#stage {
+  grid-area: stage;
+  position: relative;
+  touch-action: none;
+  cursor: crosshair;
+  outline: none;
+}
 
 main > header, main > footer {
   position: relative;
@@ -42,7 +48,13 @@ main > header, main > footer {
 main > header { grid-area: header; padding-top: 26px; }
 main > footer { grid-area: footer; padding-block: 14px 26px; justify-content: space-between; }
 
-h1 { font-size: 1.2rem; font-weight: 400; font-style: italic; line-height: 1.05; color: var(--ice); }
+h1 {
+  font-size: 1.2rem;
+  font-weight: 400;
+  font-style: italic;
+  line-height: 1.05;
+  color: var(--ice);
+}
 h1 span { display: block; font-size: 2.5rem; font-style: normal; color: var(--ink); }
 h2 { font-family: var(--font-heading); font-size: 1.25rem; font-weight: 400; }
 
@@ -53,7 +65,13 @@ h2 { font-family: var(--font-heading); font-size: 1.25rem; font-weight: 400; }
 }
 
 /* The score */
-.score { display: grid; gap: 14px; padding: 14px 16px; font-size: 0.85rem; font-variant-numeric: tabular-nums; }
+.score {
+  display: grid;
+  gap: 14px;
+  padding: 14px 16px;
+  font-size: 0.85rem;
+  font-variant-numeric: tabular-nums;
+}
 .score p, .score dt { color: var(--soft-ink); }
 
 .berries { display: grid; gap: 4px; }
@@ -116,18 +134,46 @@ dialog::backdrop { background: rgb(5 9 28 / 0.6); }
 .heading h2 { font-size: 1.6rem; }
 
 dialog.picker { width: min(760px, 100vw - 24px); max-width: none; }
-.trees { display: grid; grid-template-columns: repeat(auto-fit, minmax(max(130px, 30%), 1fr)); gap: 14px; }
-.trees button { display: grid; gap: 2px; align-content: start; justify-content: stretch; padding: 0; text-align: start; }
-.trees canvas { width: 100%; margin-bottom: 5px; border-radius: 10px; border: 2px solid transparent; }
+.trees {
+  display: grid;
+  grid-template-columns: repeat(auto-fit, minmax(max(130px, 30%), 1fr));
+  gap: 14px;
+}
+.trees button {
+  display: grid;
+  gap: 2px;
+  align-content: start;
+  justify-content: stretch;
+  padding: 0;
+  text-align: start;
+}
+.trees canvas {
+  width: 100%;
+  margin-bottom: 5px;
+  border-radius: 10px;
+  border: 2px solid transparent;
+}
 .trees button:hover canvas { border-color: var(--soft-ink); }
 .trees [aria-current="true"] canvas { border-color: var(--ice); }
-.trees small { display: flex; flex-wrap: wrap; align-items: center; gap: 0 6px; color: var(--soft-ink); }
+.trees small {
+  display: flex;
+  flex-wrap: wrap;
+  align-items: center;
+  gap: 0 6px;
+  color: var(--soft-ink);
+}
 
 dialog.help { width: min(620px, 100vw - 24px); max-width: none; }
 .help ul { display: grid; gap: 9px; list-style: none; color: var(--soft-ink); }
 .help li { margin: 0; }
 .help b { color: var(--ink); }
-.help .shortcuts { display: block; columns: 2 210px; column-gap: 32px; margin-top: 18px; font-size: 0.85rem; }
+.help .shortcuts {
+  display: block;
+  columns: 2 210px;
+  column-gap: 32px;
+  margin-top: 18px;
+  font-size: 0.85rem;
+}
 .help .shortcuts * { border-color: var(--edge); }
 .help kbd { color: var(--ice); }
 @media (hover: none) { .help .shortcuts { display: none; } }
@@ -168,7 +214,13 @@ dialog.help { width: min(620px, 100vw - 24px); max-width: none; }
   h1 { text-align: center; }
   h1 span { display: inline; font-size: 1.6rem; }
 
-  .score { grid-template-columns: 1fr 1.3fr; gap: 8px 16px; padding: 9px 12px; font-size: 0.75rem; align-items: center; }
+  .score {
+    grid-template-columns: 1fr 1.3fr;
+    gap: 8px 16px;
+    padding: 9px 12px;
+    font-size: 0.75rem;
+    align-items: center;
+  }
   .title, .berries { display: grid; justify-content: stretch; gap: 0; }
   .berries { justify-items: end; }
   .berries ul { gap: 2px; }

@@ -36,10 +36,10 @@ fn hint() -> Text {
 }
 
 view Sunrise() {
+  bursts = play.night.bursts.with_noun("burst", "bursts")
+
   <h2>"Sunrise"<tally.Stars count={records.stars(play.kind, play.night.bursts)}/></h2>
-  <p>
-    "You glazed every berry in {play.night.bursts.with_noun("burst", "bursts")}, and the tree is whole."
-  </p>
+  <p>"You glazed every berry in {bursts}, and the tree is whole."</p>
   <div class="choices">
     if play.kind.next() is some(next) {
       <button class="primary" on.click={play.start(next)}>

@@ -22,17 +22,18 @@ pub view Help(on.close) {
       </li>
       <li>
         <b>"Seal every berry. "</b>
-        "It takes {coat.sides} drops to close the ice round one. A berry catches the drops that hit it, "
-        "and those that pass its stalk."
+        "It takes {coat.sides} drops to close the ice round one. A berry catches the drops "
+        "that hit it, and those that pass its stalk."
       </li>
       <li>
         <b>"Build with the ice. "</b>
-        "A long icicle leads water off its twig and drips it below. Weight bends a branch out of the way."
+        "A long icicle leads water off its twig and drips it below. Weight bends a branch "
+        "out of the way."
       </li>
       <li>
         <b>"Snap nothing. "</b>
-        "A branch carries its own ice and all of its twigs'. One that's tagged 12/20 carries 12 drops, "
-        "can hold 20, and snaps at 21."
+        "A branch carries its own ice and all of its twigs'. One that's tagged 12/20 carries "
+        "12 drops, can hold 20, and snaps at 21."
       </li>
       <li><b>"See the sunrise. "</b>"Finish in par for three stars. Undo costs nothing."</li>
     </ul>

@@ -71,9 +71,11 @@ pub fn toggle_limits() { @shows_all_limits = not @shows_all_limits }
 
 pub fn nudge(x: Int, slant: Int) { @aim = @aim.nudged(x, slant) }
 
-// The first pointer to come down has the cloud until it lets go.
+// The first pointer to come down has the cloud until it lets go. If it comes down again, its
+// release was never reported, so it starts afresh.
 pub fn grab(pointer: Int, at: Vector) {
-  if @grip is not none { return }
+  if @grip is some(first) and first.pointer != pointer { return }
+  drop_grip()
   held = Grip(pointer, at, @aim)
   @aim = held.anchor
   @grip = held

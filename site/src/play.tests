@@ -58,3 +58,25 @@ test "a second finger neither moves the cloud nor releases it" {
   let_freeze(tab)
   expect drops(tab) == [0, 0, 10]
 }
+
+test "a drag that's left for another window releases nothing" {
+  tab = open_game()
+  tab.point_at(stage, 28.0, 400.0)
+  tab.pointer_down()
+  tab.hide()
+  tab.show()
+  tab.pointer_up()
+  expect drops(tab) == [0, 0, 0]
+}
+
+test "the rain is straight again after a slanted burst" {
+  tab = open_game()
+  tab.point_at(stage, 28.0, 400.0)
+  tab.pointer_down()
+  tab.point_at(stage, 300.0, 400.0)
+  tab.pointer_up()
+  tab.click("Undo")
+  click_at(tab, 28.0)
+  let_freeze(tab)
+  expect drops(tab) == [0, 0, 10]
+}

@@ -84,3 +84,14 @@ test "Limits tags every branch, until it's pressed again" {
   wait(500ms)
   expect tag_color(tab, night, gauges, far_twig).a < 100
 }
+
+test "an icicle is painted where the rain would meet it" {
+  tab = open_game()
+  click_at(tab, 260.0)
+  let_freeze(tab)
+  wait(2s)
+  pegs = replay([260]).course.boughs.flat_map(bough => bough.pegs)
+  longest = pegs.max_by(peg => peg.icicle) else panic("no pegs")
+  color = painted_at(tab, longest.at.toward(longest.icicle_tip(), 0.6))
+  expect longest.icicle > 15.0 and color.b > 240 and color.a > 180
+}

@@ -6,6 +6,7 @@ import ../rules/tree { ground_level }
 import ../rules/vector { Vector, heading, mix, xy }
 import ./brush { Pen, Rib, scatter }
 import ./light { Light }
+import ./wood
 
 // Most of the ice goes behind the wood, so that the bark still shows dark through it.
 pub fn paint_behind(pen: Pen, night: Night, light: Light) {
@@ -52,7 +53,7 @@ fn add_sleeves(pen: Pen, shape: Course) {
     brush.add_ribbon(pen, run.map(peg => Rib {
       at: peg.at,
       angle: peg.angle,
-      radius: peg.outer_radius(),
+      radius: peg.outer_radius() + wood.flare(peg),
     }))
   }
 }

@@ -36,7 +36,7 @@ fn add_tree(pen: Pen, shape: Course) {
 }
 
 // The trunk widens toward its roots.
-fn flare(peg: Peg) -> F64 { peg.radius * 0.7 * ((peg.at.y - ground_level) / 20.0).exp() }
+pub fn flare(peg: Peg) -> F64 { peg.radius * 0.7 * ((peg.at.y - ground_level) / 20.0).exp() }
 
 // Thin wood has buds, which are too small to get in a drop's way.
 fn add_buds(pen: Pen, bough: Bough, index: Int) {

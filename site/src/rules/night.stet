@@ -108,12 +108,13 @@ pub fn Night.release(edit self, from: Aim) -> Bool {
 pub fn Night.tick(edit self) -> List<Happening> {
   claim @bursts == old @bursts
 
-  // Ice never melts, and every drop that's left is older than it was.
+  // No drop turns back into water, and every drop that's left is older than it was.
   claim @water.size <= old @water.size and @ground.size >= old @ground.size
   claim every wet in @water {
     any before in old @water { wet.age == before.age + 1 }
   }
 
+  // The account doesn't balance until the loop is over, so the loop uses fields and not methods.
   var happenings = List<Happening>(), still_wet = List<Water>()
   for done, wet in @water {
     invariant still_wet.size + @burden.ice.size + @ground.size
