@@ -1,12 +1,19 @@
-import test_tabs { css, role, wait }
+import test_tabs { BrowserTab, css, role, wait }
 import ./driving { click_at, drops, glaze_crabapple, let_freeze, open_game, painted_at }
 import ./rules/vector { xy }
 
 with test_tabs
 
+// Looks down a short line to the left of the trunk.
+fn has_wood_in_the_snow(tab: BrowserTab) -> Bool {
+  colors = List.filled_by(10, step => painted_at(tab, xy(330.0, 680.0 + 3.0 * F64(step))))
+  colors.any(color => color.a == 255 and color.b < 40)
+}
+
 test "too much rain in one place brings a warning, then a snap, which can be taken back" {
   set_time_limit(180s)
   tab = open_game()
+  expect not has_wood_in_the_snow(tab)
   var was_warned = false
   while not tab.is_visible("Take it back") {
     click_at(tab, 260.0)
@@ -19,13 +26,15 @@ test "too much rain in one place brings a warning, then a snap, which can be tak
   wait(2s)
   expect tab.texts(css(".advice > :is(h2, p)"))
     == ["The limb snapped", "It could carry 35 drops, and the ice came to 36."]
-  expect drops(tab)[2] >= 36
+  expect drops(tab)[2] >= 36 and has_wood_in_the_snow(tab)
   before = drops(tab)
   click_at(tab, 600.0)
   expect drops(tab) == before
 
   tab.click("Take it back")
   expect not tab.is_visible("The limb snapped") and drops(tab)[0] == 0 and drops(tab)[2] < 36
+  wait(500ms)
+  expect not has_wood_in_the_snow(tab)
 }
 
 test "Undo and Start over clear the ice, and wait until there is some" {

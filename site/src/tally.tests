@@ -2,6 +2,7 @@ import test_tabs { BrowserTab, TestColor, css, wait }
 import ./driving { click_at, drops, let_freeze, open_game, painted_at, stage }
 import ./rules/aim { Aim }
 import ./rules/burden
+import ./rules/coat
 import ./rules/night { Night }
 import ./rules/orchard { Kind }
 import ./rules/strain { Gauge }
@@ -67,6 +68,8 @@ test "the riskiest branch is named with its load and limit, and is tagged on the
   load = night.burden.ice.count(piece => burden.carries(night.burden.limbs, limb, piece.branch))
   expect 18 <= load <= 25
   expect tab.texts(css(".strain.heavy p > *")) == ["Riskiest limb", "{load} of 35 drops"]
+  filled = tab.bounding_box(css(".bar div")).width / tab.bounding_box(css(".bar")).width
+  expect filled.is_near(F64(load) / 35.0, 0.02)
   color = tag_color(tab, night, strain.shown(night.burden, none, false), limb)
   expect (color.r, color.g, color.b) == (0xff, 0xc3, 0x5c)
 }
@@ -94,4 +97,34 @@ test "an icicle is painted where the rain would meet it" {
   longest = pegs.max_by(peg => peg.icicle) else panic("no pegs")
   color = painted_at(tab, longest.at.toward(longest.icicle_tip(), 0.6))
   expect longest.icicle > 15.0 and color.b > 240 and color.a > 180
+}
+
+test "aiming at a twig tags the limb that it grows from" {
+  tab = open_game()
+  night = replay([])
+  gauges = strain.shown(night.burden, Aim { x: 260 }.trace(night.world()).branch, false)
+  limb = 5
+  tab.point_at(stage, 28.0, 400.0)
+  wait(500ms)
+  bare = tag_color(tab, night, gauges, limb)
+  tab.point_at(stage, 260.0, 400.0)
+  wait(500ms)
+  expect tag_color(tab, night, gauges, limb) != bare
+}
+
+test "a berry that's partly iced shows which sides are left, and doesn't count" {
+  tab = open_game()
+  click_at(tab, 580.0)
+  let_freeze(tab)
+  wait(2s)
+  night = replay([580])
+  covered = List.filled_by(6, side => night.burden.ice.any(piece => piece.seat == :berry(2, side)))
+  count = covered.count(it => it)
+  expect 0 < count < 6 and tab.is_visible("0 of 3 sealed")
+  expect tab.attribute(css(".berries li:last-child .coat"), "stroke-dasharray") == "{count} 6"
+
+  // A bead is blue, and the fruit under a bare side is red.
+  center = night.course.berry_center(night.tree, 2)
+  colors = List.filled_by(6, side => painted_at(tab, center + coat.offset(F64(side)) * 0.7))
+  expect colors.map(color => color.b > color.r) == covered
 }
