@@ -50,11 +50,7 @@ pub fn carries(limbs: Limbs, branch: Size, twig: Size) -> Bool {
   claim result == grows_from(limbs, twig, branch)
 
   var at = twig
-  while at != branch {
-    invariant grows_from(limbs, at, branch) == grows_from(limbs, twig, branch)
-
-    at = limbs.get(at)?.parent else return false
-  }
+  while at != branch { at = limbs.get(at)?.parent else return false }
 
   true
 }
