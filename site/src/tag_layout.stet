@@ -15,8 +15,16 @@ fn Area.overlap(self, other: Area) -> F64 {
 }
 
 // `lettering` is the height of the text. In a crowd, a branch with no ice shows only its limit.
-pub fn arrange(night: Night, gauges: [Gauge], lettering: F64, is_crowded: Bool) -> List<Tag> {
+// `target` is where the rain will strike, which is kept in view too.
+pub fn arrange(
+  night: Night,
+  gauges: [Gauge],
+  lettering: F64,
+  is_crowded: Bool,
+  target: Vector? = none,
+) -> List<Tag> {
   var taken = berry_areas(night), tags = List<Tag>()
+  if target is some(center) { taken.push(Area { center, size: xy(16.0, 16.0) }) }
   for gauge in gauges {
     text = if is_crowded and gauge.load == 0 {
       "{gauge.limit}"

@@ -15,3 +15,10 @@ test "a tag gives the load and then the limit" {
   tags = arrange(Night(Kind.rowan.grow()), [Gauge { branch: 1, load: 7, limit: 14 }], 11.0, false)
   expect tags.map(tag => (tag.text, tag.level)) == [("7/14", :critical)]
 }
+
+test "a tag moves along its branch to keep the rain's target in view" {
+  night = Night(Kind.rowan.grow())
+  gauges = [strain.gauge(night.burden, 1)]
+  usual = arrange(night, gauges, 11.0, false)[0].area.center
+  expect arrange(night, gauges, 11.0, false, target: usual)[0].area.center.distance_to(usual) > 20.0
+}

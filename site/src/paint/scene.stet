@@ -3,7 +3,7 @@ import browser
 import ../rules/aim { Aim }
 import ../rules/night { Night }
 import ../rules/strain
-import ../rules/vector { xy }
+import ../rules/vector { Vector, xy }
 import ../tag_layout
 import ./berries
 import ./brush { Pen }
@@ -46,16 +46,18 @@ pub fn Scene.paint(self, pen: Pen) {
 // The guide and the tags. At sunrise they're out of the way, unless the limits were asked for.
 fn Scene.paint_aids(self, pen: Pen) {
   if @night.outcome() == :won and not @shows_all_limits { return }
-  var aimed: Size? = none
+  var aimed: Size? = none, target: Vector? = none
   if @night.takes_more_rain() {
     sight = @aim.trace(@night.world())
     rain.guide(pen, sight.path, @seconds)
     aimed = sight.branch
+    target = sight.path.last()
   }
 
   gauges = strain.shown(@night.burden, aimed, @shows_all_limits)
   tags.veins(pen, @night.course, gauges)
-  tags.paint(pen, tag_layout.arrange(@night, gauges, @lettering, @shows_all_limits), @lettering)
+  arranged = tag_layout.arrange(@night, gauges, @lettering, @shows_all_limits, target: target)
+  tags.paint(pen, arranged, @lettering)
 }
 
 // The cloud lifts and thins as the night ends.

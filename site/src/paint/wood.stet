@@ -65,11 +65,11 @@ fn shadow(pen: Pen, shape: Course, light: Light) {
 // Snow has banked up round the foot of the trunk.
 fn drift(pen: Pen, light: Light) {
   pen.begin_path()
-  for (x, width, height) in [(-17.0, 17.0, 4.5), (2.0, 15.0, 3.0), (19.0, 15.0, 5.0)] {
-    pen.move_to(tree.root.x + x + width, ground_level + 1.0)
+  for (x, width, height) in [(-17.0, 17.0, 6.5), (2.0, 15.0, 5.0), (19.0, 15.0, 7.0)] {
+    pen.move_to(tree.root.x + x + width, ground_level + 3.0)
     pen.ellipse(
       tree.root.x + x,
-      ground_level + 1.0,
+      ground_level + 3.0,
       width,
       height,
       0,
