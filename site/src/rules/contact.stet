@@ -1,6 +1,6 @@
 // Finds what a falling drop has run into.
 import ./coat
-import ./course { Bough, Course, Peg }
+import ./course { Bough, Course, Peg, thickest_glaze }
 import ./tree { Tree, link_length }
 import ./vector { Vector, mix }
 
@@ -13,16 +13,29 @@ pub type Surface =
   | icicle(branch: Size, knot: Int, depth: F64)
   | berry(berry: Int)
 
+// Whether a surface is still up in the tree. An icicle or a berry goes with its branch.
+pub spec fn Surface.is_standing(self, course: Course, grown: Tree) -> Bool {
+  match self {
+    :bark(branch, _) | :icicle(branch, _, _) => course.has_standing(branch)
+    :berry(berry) => grown.berries.get(berry) is some(it) and course.has_standing(it.branch)
+  }
+}
+
 // `normal` points out of the surface, and `overlap` is how far the drop has sunk in.
 pub data Contact { surface: Surface, normal: Vector, overlap: F64, is_icy: Bool }
 
 // Of the things that the drop touches and is moving into, the one that it's deepest in.
 pub fn find(course: Course, grown: Tree, at: Vector, velocity: Vector) -> Contact? {
+  // No drop strikes a branch that has snapped off, or anything that hung from it.
+  claim if result is some(touch) { touch.surface.is_standing(course, grown) }
+
   var probe = Probe { at, velocity }
   for index, bough in course.boughs {
     if not bough.is_standing() or is_out_of_reach(bough, at) { continue }
     for knot, peg in bough.pegs {
-      if (peg.at.x - at.x).abs() > link_length + peg.outer_radius() + drop_radius { continue }
+      // Wood thins toward the tip, but the far end of a link may have more glaze on it.
+      reach = link_length + peg.radius + thickest_glaze + drop_radius
+      if (peg.at.x - at.x).abs() > reach { continue }
       if knot + 1 < bough.pegs.size { probe.try_link(index, knot, peg, bough.pegs[knot + 1]) }
       if peg.icicle > 0.0 { probe.try_icicle(index, knot, peg) }
     }

@@ -13,6 +13,9 @@ const twig_bend = 0.6
 const stiffness = 70.0
 const damping = 7.0
 
+// Glaze gets closer to this with each drop, and never reaches it.
+pub const thickest_glaze = 4.5
+
 // A snapped branch lies still after this long.
 pub const fall_seconds = 1.6
 
@@ -45,6 +48,10 @@ pub fn Peg.icicle_tip(self) -> Vector { @at + xy(0.0, @outer_radius() + @icicle)
 pub fn Peg.icicle_radius(self) -> F64 { 2.2 + @icicle * 0.055 }
 
 pub fn Bough.is_standing(self) -> Bool { @fallen_for is none }
+
+pub spec fn Course.has_standing(self, branch: Int) -> Bool {
+  @boughs.get(branch) is some(bough) and bough.fallen_for is none
+}
 
 pub fn Course.new(grown: Tree) -> Course {
   boughs = grown.branches.map(branch => Bough {
@@ -93,7 +100,7 @@ fn shape_ice(edit pegs: List<Peg>, grown: Tree, branch: Int) {
       water += F64(pegs[near].pile) * (1.0 - F64((near - knot).abs()) / 4.0)
     }
 
-    pegs[knot].glaze = 4.5 * water / (water + 1.2)
+    pegs[knot].glaze = thickest_glaze * water / (water + 1.2)
     pegs[knot].icicle = if can_hang_icicle(grown, branch, knot) {
       icicle_length(pegs[knot].pile)
     } else {

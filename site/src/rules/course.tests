@@ -1,21 +1,5 @@
 import ./orchard { Kind }
-import ./samples { limb, signpost, twig }
-
-// The course once this ice has frozen, and the branches have come to rest.
-fn iced(grown: Tree, ice: [Ice]) -> Course {
-  var burden = Burden(grown.limbs()), course = Course(grown)
-  for piece in ice {
-    if burden.is_standing(piece.branch) { _ = burden.add(piece) }
-  }
-
-  course.refreeze(grown, burden)
-  while not course.is_still { course.sway(grown, burden) }
-  course
-}
-
-fn pile(branch: Size, knot: Int, drops: Size) -> List<Ice> {
-  List.filled(drops, Ice { branch, seat: :bark(knot) })
-}
+import ./samples { iced, limb, pile, signpost, twig }
 
 test "more ice bends a limb further, and its twig and berry go with it" {
   grown = signpost(limb_limit: 20)

@@ -4,7 +4,7 @@ import ./samples { limb, signpost }
 data Journey { end: Step, at: Vector, bounces: Int }
 
 // Follows one drop to its end, on the signpost with this ice on it.
-fn follow(x: F64, y: F64, warmth: F64, ice: [Ice] = []) -> Journey {
+fn follow(x: F64, y: F64, warmth: F64, ice: [Ice] = [], velocity: Vector = Vector {}) -> Journey {
   grown = signpost(limb_limit: 9999)
   var burden = Burden(grown.limbs()), course = Course(grown)
   for piece in ice {
@@ -12,7 +12,7 @@ fn follow(x: F64, y: F64, warmth: F64, ice: [Ice] = []) -> Journey {
   }
 
   course.refreeze(grown, burden)
-  var drop = Drop { at: xy(x, y), motion: :flying(Vector {}), warmth }, bounces = 0
+  var drop = Drop { at: xy(x, y), motion: :flying(velocity), warmth }, bounces = 0
   loop {
     match drop.advance(World { tree: grown, course, ice }) {
       :moved => continue
@@ -69,4 +69,21 @@ test "a drop that runs out of warmth on an icicle adds to it" {
 test "no drop falls through a twig, at any speed" {
   height = F64(each(0..12)) * 27.3
   expect follow(470.0, height, 0.0).end is :froze(_)
+}
+
+// Throws a cold drop to the right, under the limb.
+fn throw_under_limb(ice: [Ice]) -> Journey {
+  follow(440.0, 380.0, 0.0, ice: ice, velocity: xy(250.0, 0.0))
+}
+
+test "a drop that's thrown at an icicle is caught by it" {
+  expect throw_under_limb([]).end == :landed
+  expect throw_under_limb(on_limb(List.filled(8, :bark(8)))).end
+    == :froze(Ice { branch: limb, seat: :bark(8) })
+}
+
+test "a warm drop bounces back off an icicle" {
+  ice = on_limb(List.filled(8, :bark(8)))
+  journey = follow(440.0, 380.0, 3.0, ice: ice, velocity: xy(250.0, 0.0))
+  expect journey.end == :landed and journey.bounces > 0 and journey.at.x < 470.0
 }
