@@ -19,7 +19,16 @@ pub fn side_facing(direction: Vector) -> F64 {
   ((-direction.x).atan2(direction.y) / tau * F64(sides)).floor_mod(F64(sides))
 }
 
+// Whether there's a frozen drop on every side of this berry.
+pub spec fn is_surrounded(ice: [Ice], berry: Int) -> Bool {
+  every side in 0..sides {
+    any piece in ice { piece.seat == :berry(berry, side) }
+  }
+}
+
 pub fn is_covered(ice: [Ice], berry: Int, side: Int) -> Bool {
+  claim result == any piece in ice { piece.seat == :berry(berry, side) }
+
   ice.any(piece => piece.seat == :berry(berry, side))
 }
 
@@ -40,9 +49,7 @@ pub fn drops_on(ice: [Ice], berry: Int) -> Int {
 
 // A berry counts only when ice goes all the way round it.
 pub fn is_sealed(ice: [Ice], berry: Int) -> Bool {
-  claim result == every side in 0..sides {
-    any piece in ice { piece.seat == :berry(berry, side) }
-  }
+  claim result == is_surrounded(ice, berry)
 
   nearest_bare_side(ice, berry, 0) is none
 }

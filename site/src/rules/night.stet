@@ -48,14 +48,25 @@ pub fn Night.new(take grown: Tree) -> Night {
 
 pub fn Night.world(self) -> World { World { tree: @tree, course: @course, ice: @burden.ice } }
 
-pub fn Night.is_sealed(self, berry: Int) -> Bool { coat.is_sealed(@burden.ice, berry) }
+pub fn Night.is_sealed(self, berry: Int) -> Bool {
+  claim result == coat.is_surrounded(@burden.ice, berry)
+
+  coat.is_sealed(@burden.ice, berry)
+}
+
+spec fn Night.has_every_berry_surrounded(self) -> Bool {
+  every berry in 0..@tree.berries.size { coat.is_surrounded(@burden.ice, berry) }
+}
 
 pub fn Night.sealed_count(self) -> Int {
+  claim result
+    == range_list(0, @tree.berries.size).count(berry => coat.is_surrounded(@burden.ice, berry))
+
   List.filled_by(@tree.berries.size, berry => berry).count(berry => @is_sealed(berry))
 }
 
 pub fn Night.is_glazed(self) -> Bool {
-  claim result == every berry in 0..@tree.berries.size { @is_sealed(berry) }
+  claim result == @has_every_berry_surrounded()
 
   for berry in 0..@tree.berries.size {
     if not @is_sealed(berry) { return false }
@@ -80,19 +91,33 @@ pub fn Night.outcome(self) -> Outcome {
 
 pub fn Night.is_pouring(self) -> Bool { @water.any(wet => wet.age < wet.delay) }
 
-pub fn Night.is_still(self) -> Bool { @water.is_empty() and @course.is_still }
+pub fn Night.is_still(self) -> Bool {
+  // The page stops the clock on a still night, which mustn't leave a drop in the air.
+  claim if result { @water.is_empty() }
 
-pub fn Night.takes_more_rain(self) -> Bool { @burden.snapped.is_empty() and not @is_glazed() }
+  @water.is_empty() and @course.is_still
+}
 
-pub fn Night.can_release(self) -> Bool { @takes_more_rain() and not @is_pouring() }
+pub fn Night.takes_more_rain(self) -> Bool {
+  claim result == (@burden.snapped.is_empty() and not @has_every_berry_surrounded())
+
+  @burden.snapped.is_empty() and not @is_glazed()
+}
+
+pub fn Night.can_release(self) -> Bool {
+  claim result == (@takes_more_rain() and every wet in @water { wet.age >= wet.delay })
+
+  @takes_more_rain() and not @is_pouring()
+}
 
 pub fn Night.release(edit self, from: Aim) -> Bool {
   claim result == (old self).can_release()
   claim if result { @bursts == old @bursts + 1 } else { identical(self, old self) }
   claim identical(@burden, old @burden) and identical(@ground, old @ground)
 
-  // A night that's been won can't be spoiled by one click too many.
+  // One click too many can't spoil a night that's won, or that only waits for its last drops.
   claim if (old self).outcome() != :playing { not result }
+  claim if (old self).has_every_berry_surrounded() { not result }
 
   if not @can_release() { return false }
   @water.append(List.filled_by(burst_size, index => Water {
@@ -113,6 +138,15 @@ pub fn Night.tick(edit self) -> List<Happening> {
   claim every wet in @water {
     any before in old @water { wet.age == before.age + 1 }
   }
+
+  // Only a snap takes ice off the tree, and a snap is never forgotten.
+  claim @burden.snapped.size >= old @burden.snapped.size
+  claim if @burden.snapped.is_empty() {
+    every piece in old @burden.ice { @burden.ice.has(piece) }
+  }
+
+  // Once a night is won or lost, it stays so.
+  claim if (old self).outcome() != :playing { @outcome() == (old self).outcome() }
 
   // The account doesn't balance until the loop is over, so the loop uses fields and not methods.
   var happenings = List<Happening>(), still_wet = List<Water>()

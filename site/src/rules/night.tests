@@ -35,6 +35,18 @@ test "a berry is announced once, and the night is won when the last drop has fro
   expect not night.release(Aim {})
 }
 
+test "no more rain is taken once the last berry is sealed, though drops are still falling" {
+  var night = Night(signpost())
+  while not night.is_glazed() {
+    _ = night.release(Aim { x: 545 })
+    _ = night.tick()
+  }
+
+  while night.is_pouring() { _ = night.tick() }
+  expect night.outcome() == :playing and not night.water.is_empty()
+  expect not night.release(Aim {})
+}
+
 test "a limb that snaps drops all of its ice on the ground" {
   var night = Night(signpost(limb_limit: 4)), seen = List<Happening>()
   while night.outcome() == :playing and night.bursts < 20 { seen.append(pour(edit night, 500)) }
