@@ -65,6 +65,7 @@ fn weigh(limbs: Limbs, ice: [Ice]) -> List<Size> {
 }
 
 pub fn Burden.new(take limbs: Limbs) -> Burden {
+  claim result.limbs == limbs
   claim result.ice.is_empty() and result.snapped.is_empty()
 
   Burden { loads: weigh(limbs, []), limbs, ice: [], snapped: [] }
@@ -101,6 +102,11 @@ pub fn Burden.add(edit self, piece: Ice) -> Verdict {
       and @ice == (old @ice).filter(other => not grows_from(@limbs, other.branch, branch))
   }
 
+  // No branch further out was overloaded, since a twig comes after the branch that it grows from.
+  claim if result is :snapped(branch, _) {
+    every later in branch + 1..@limbs.size { not (old self).would_overload(later, piece.branch) }
+  }
+
   if @weak_point(piece.branch) is some(branch) { return :snapped(branch, @snap(branch) + [piece]) }
 
   @ice.push(piece)
@@ -113,6 +119,10 @@ fn Burden.weak_point(self, twig: Size) -> Size? {
   claim match result {
     some(branch) => branch < @limbs.size and @would_overload(branch, twig)
     none => every branch in 0..@limbs.size { not @would_overload(branch, twig) }
+  }
+
+  claim if result is some(branch) {
+    every later in branch + 1..@limbs.size { not @would_overload(later, twig) }
   }
 
   for branch in reverse 0..@limbs.size {

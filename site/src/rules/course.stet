@@ -53,7 +53,22 @@ pub spec fn Course.has_standing(self, branch: Int) -> Bool {
   @boughs.get(branch) is some(bough) and bough.fallen_for is none
 }
 
+// Whether each peg's pile is just the drops of `ice` that froze at its knot.
+pub spec fn Course.is_piled_with(self, ice: [Ice]) -> Bool {
+  every branch, bough in @boughs {
+    every knot, peg in bough.pegs { peg.pile == drops_at(ice, branch, knot) }
+  }
+}
+
+spec fn drops_at(ice: [Ice], branch: Int, knot: Int) -> Int {
+  ice.count(piece => piece.branch == branch and piece.seat == :bark(knot))
+}
+
 pub fn Course.new(grown: Tree) -> Course {
+  claim result.boughs.size == grown.branches.size
+  claim every branch in 0..grown.branches.size { result.has_standing(branch) }
+  claim result.is_piled_with([])
+
   boughs = grown.branches.map(branch => Bough {
     pegs: branch.knots.map(knot => Peg { at: knot.at, angle: knot.angle, radius: knot.radius }),
   })
@@ -78,6 +93,13 @@ pub fn Course.locate(self, grown: Tree, piece: Ice) -> Vector {
 
 // Brings the glaze and the icicles up to date with the ice that the tree holds.
 pub fn Course.refreeze(edit self, grown: Tree, burden: Burden) {
+  claim @boughs.size == old @boughs.size
+  claim every branch in 0..@boughs.size {
+    @has_standing(branch) == ((old self).has_standing(branch) and burden.is_standing(branch))
+  }
+
+  claim @is_piled_with(burden.ice)
+
   for index in 0..@boughs.size {
     edit bough = @boughs[index]
     if bough.is_standing() and not burden.is_standing(index) { bough.fallen_for = 0.0 }
@@ -122,6 +144,10 @@ fn icicle_length(drops: Int) -> F64 { 110.0 * F64(drops) / (F64(drops) + 8.0) }
 
 // Moves the branches on by one tick.
 pub fn Course.sway(edit self, grown: Tree, burden: Burden) {
+  claim @boughs.size == old @boughs.size
+  claim every branch in 0..@boughs.size { @has_standing(branch) == (old self).has_standing(branch) }
+  claim if (old self).is_piled_with(burden.ice) { @is_piled_with(burden.ice) }
+
   if @is_still { return }
   @is_still = true
   for index, branch in grown.branches {

@@ -49,7 +49,18 @@ pub type Step = moved | bounced | froze(Ice) | landed
 // All that a drop can meet.
 pub data World { tree: read Tree, course: read Course, ice: [Ice] }
 
+// Ice on a berry is on one of its sides, and belongs to the branch that the berry hangs from.
+pub spec fn is_well_seated(piece: Ice, grown: Tree) -> Bool {
+  if piece.seat is :berry(berry, side) {
+    grown.berries.get(berry)?.branch == piece.branch and 0 <= side < coat.sides
+  } else {
+    true
+  }
+}
+
 pub fn Drop.advance(edit self, world: World) -> Step {
+  claim if result is :froze(piece) { is_well_seated(piece, world.tree) }
+
   if @support(world.tree) is some(branch) and not world.course.boughs[branch].is_standing() {
     @motion = :flying(Vector {})
   }

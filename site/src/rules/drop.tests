@@ -1,5 +1,5 @@
 import ./burden { Burden }
-import ./samples { limb, signpost }
+import ./samples { iced, limb, pile, signpost, twig }
 
 data Journey { end: Step, at: Vector, bounces: Int }
 
@@ -86,4 +86,20 @@ test "a warm drop bounces back off an icicle" {
   ice = on_limb(List.filled(8, :bark(8)))
   journey = follow(440.0, 380.0, 3.0, ice: ice, velocity: xy(250.0, 0.0))
   expect journey.end == :landed and journey.bounces > 0 and journey.at.x < 470.0
+}
+
+test "a drop falls when its branch snaps, whatever it was holding on to" {
+  grown = signpost(limb_limit: 3)
+  world = World { tree: grown, course: iced(grown, pile(limb, 8, 4)), ice: [] }
+  motion = each(
+    Motion.running(limb, 9.0, 50.0),
+    :running(twig, 2.0, -50.0),
+    :on_icicle(limb, 8, 0.5),
+    :on_stalk(0, 1.0),
+    :on_berry(0, 3.0),
+  )
+
+  var drop = Drop { at: xy(565.0, 380.0), motion, warmth: 0.0 }, step = Step.moved
+  while step == :moved { step = drop.advance(world) }
+  expect step == :landed and drop.at.x == 565.0
 }

@@ -39,6 +39,20 @@ pub type Night {
   claim @bursts * burst_size == @water.size + @burden.ice.size + @ground.size
   // No drop stays water for ever.
   claim every wet in @water { 0 <= wet.age < lifespan }
+  // Weight is passed down the tree that's drawn, and is held against that tree's own limits.
+  claim @burden.limbs.size == @tree.branches.size
+  claim every index, branch in @tree.branches {
+    @burden.limbs[index].parent == branch.parent and @burden.limbs[index].limit == branch.limit
+  }
+  // The ice on a berry weighs on the branch that it hangs from.
+  claim every piece in @burden.ice { drop.is_well_seated(piece, @tree) }
+  // The rain meets just the branches that haven't snapped.
+  claim @course.boughs.size == @tree.branches.size
+  claim every branch in 0..@tree.branches.size {
+    @course.has_standing(branch) == @burden.is_standing(branch)
+  }
+  // The ice that shapes the course is the ice that's weighed.
+  claim @course.is_piled_with(@burden.ice)
 
 pub fn Night.new(take grown: Tree) -> Night {
   claim result.bursts == 0 and result.burden.snapped.is_empty()

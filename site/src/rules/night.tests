@@ -47,6 +47,14 @@ test "no more rain is taken once the last berry is sealed, though drops are stil
   expect not night.release(Aim {})
 }
 
+test "the ice that a burst leaves bends the limb, and hangs from it" {
+  var night = Night(signpost(limb_limit: 20))
+  before = night.course.peg(limb, 20).at
+  _ = pour(edit night, 430)
+  expect night.course.peg(limb, 20).at.y > before.y + 5.0
+  expect night.course.boughs[limb].pegs.any(peg => peg.icicle > 0.0)
+}
+
 test "a limb that snaps drops all of its ice on the ground" {
   var night = Night(signpost(limb_limit: 4)), seen = List<Happening>()
   while night.outcome() == :playing and night.bursts < 20 { seen.append(pour(edit night, 500)) }

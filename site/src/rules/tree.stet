@@ -38,6 +38,11 @@ pub fn Branch.noun(self) -> Str {
 pub fn Knot.is_level(self) -> Bool { @angle.sin().abs() > 0.6 }
 
 pub fn Tree.limbs(self) -> Limbs {
+  claim result.size == @branches.size
+  claim every index, branch in @branches {
+    result[index].parent == branch.parent and result[index].limit == branch.limit
+  }
+
   limbs = @branches.map(branch => Limb { parent: branch.parent, limit: branch.limit })
   Limbs.of(limbs) else panic("a branch comes before its parent")
 }
