@@ -5,24 +5,50 @@ import ./night { Happening, Night }
 import ./orchard { Kind }
 
 pub type Game { pub readonly kind: Kind, pub readonly night: Night, history: undo.History<Night> }
+  claim @history.max_steps > 0
 
 pub fn Game.new(kind: Kind) -> Game {
+  claim result.kind == kind and result.night.bursts == 0 and not result.can_undo()
+
   Game { kind, night: Night(kind.grow()), history: undo.History<Night>.new() }
 }
 
-pub fn Game.tick(edit self) -> List<Happening> { @night.tick() }
+pub fn Game.tick(edit self) -> List<Happening> {
+  claim @night.bursts == old @night.bursts and identical(@history, old @history)
+  claim if (old @night).outcome() == :won { @night.outcome() == :won }
+
+  @night.tick()
+}
 
 pub fn Game.release(edit self, from: Aim) -> Bool {
+  claim result == (old @night).can_release()
+  claim if result {
+    @night.bursts == old @night.bursts + 1 and @can_undo()
+  } else {
+    identical(self, old self)
+  }
+
   if not @night.can_release() { return false }
   @history.record(@night)
   @night.release(from)
 }
 
-pub fn Game.can_undo(self) -> Bool { @history.can_undo() and @night.outcome() != :won }
+pub fn Game.can_undo(self) -> Bool {
+  claim if @night.outcome() == :won { not result }
+
+  @history.can_undo() and @night.outcome() != :won
+}
 
 // Carries on as if the last burst had never been released. Drops that were falling then may still
 // have been too much for a branch, and if so their bursts are taken back too.
 pub fn Game.undo(edit self) {
+  // Undo stops once the sun rises.
+  claim if (old @night).outcome() == :won { identical(self, old self) }
+
+  // It leaves no drop falling, and only stops at a snap if there's nothing further back.
+  claim if (old self).can_undo() { @night.water.is_empty() }
+  claim if @night.outcome() == :lost { not @can_undo() }
+
   if not @can_undo() { return }
   while @history.undo(edit @night) {
     @night.settle()
@@ -32,6 +58,11 @@ pub fn Game.undo(edit self) {
 
 // Undo can reverse this, so that a slip of the finger doesn't cost an unfinished tree.
 pub fn Game.start_over(edit self) {
+  claim @kind == old @kind and @night.bursts == 0
+
+  // An unfinished night can be brought back, and a won night can't.
+  claim if old @night.bursts > 0 { @can_undo() == ((old @night).outcome() != :won) }
+
   if @night.bursts == 0 { return }
   if @night.outcome() == :won { @history.clear() } else { @history.record(@night) }
   @night = Night(@kind.grow())

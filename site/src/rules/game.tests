@@ -51,3 +51,73 @@ test "starting over can be undone, even if it's done twice" {
   game.undo()
   expect game.night == before
 }
+
+const crabapple_solution = [452, 117, 550, 557, 552]
+
+test "neither Undo nor Start over and then Undo goes back from a sunrise" {
+  var game = Game(:crabapple)
+  for x in crabapple_solution { pour(edit game, x) }
+  game.undo()
+  expect game.night.outcome() == :won and game.night.bursts == 5 and not game.can_undo()
+  game.start_over()
+  game.undo()
+  expect game.night == Game(:crabapple).night and not game.can_undo()
+}
+
+// The last two are runs of bursts, which reach endings that single ones seldom would.
+type Move = rain(Aim) | short_wait | long_wait | undo | start_over | flood | solve
+type Moves = List<Move> where it.size <= 10
+
+// A game, and beside it a plain list of the nights that Undo should go back through.
+type Twins { game: Game, night: Night, earlier: List<Night> = [] }
+
+fn Twins.rain(edit self, from: Aim, ticks: Int) {
+  before = copy @night
+  is_released = @night.release(from)
+  if is_released { @earlier.push(before) }
+  expect @game.release(from) == is_released
+  @wait(ticks)
+}
+
+fn Twins.wait(edit self, ticks: Int) {
+  for _ in 0..ticks { expect @game.tick() == @night.tick() }
+  if @night.outcome() == :won { @earlier.clear() }
+}
+
+fn Twins.undo(edit self) {
+  @game.undo()
+  while @earlier.pop() is some(before) {
+    @night = before
+    @night.settle()
+    if @night.outcome() != :lost { break }
+  }
+
+  @wait(0)
+  expect @game.night.outcome() != :lost
+}
+
+fn Twins.start_over(edit self) {
+  @game.start_over()
+  if @night.bursts == 0 { return }
+  if @night.outcome() != :won { @earlier.push(@night) }
+  @night = Night(Kind.crabapple.grow())
+}
+
+test "Undo agrees with a plain list of nights, and always mends a snap" (moves: Moves) {
+  set_time_limit(180s)
+  var twins = Twins { game: Game(:crabapple), night: Night(Kind.crabapple.grow()) }
+  for move in moves {
+    match move {
+      :rain(from) => twins.rain(from, 50)
+      :short_wait => twins.wait(20)
+      :long_wait => twins.wait(600)
+      :undo => twins.undo()
+      :start_over => twins.start_over()
+      :flood => for _ in 0..14 { twins.rain(Aim { x: 260 }, 46) }
+      :solve => for x in crabapple_solution { twins.rain(Aim { x }, 1000) }
+    }
+
+    expect twins.game.night == twins.night
+    expect twins.game.can_undo() == not twins.earlier.is_empty()
+  }
+}
