@@ -2,11 +2,16 @@
 import ./rules/coat
 import ./rules/course { Peg }
 import ./rules/night { Night }
-import ./rules/strain { Gauge, Level }
+import ./rules/strain { Gauge }
 import ./rules/vector { Vector, xy }
 
 pub data Area { center: Vector, size: Vector }
-pub data Tag { text: Text, level: Level, area: Area }
+pub data Tag { gauge: Gauge, text: Text, area: Area }
+
+// Only a load of nothing may be left unsaid.
+pub spec fn Tag.spells_its_gauge(self) -> Bool {
+  @text == "{@gauge.load}/{@gauge.limit}" or (@gauge.load == 0 and @text == "{@gauge.limit}")
+}
 
 fn Area.overlap(self, other: Area) -> F64 {
   reach = (@size + other.size) / 2.0
@@ -23,6 +28,10 @@ pub fn arrange(
   is_crowded: Bool,
   target: Vector? = none,
 ) -> List<Tag> {
+  // Each gauge gets one tag, however many there are.
+  claim result.map(tag => tag.gauge) == gauges
+  claim every tag in result { tag.spells_its_gauge() }
+
   var taken = berry_areas(night), tags = List<Tag>()
   if target is some(center) { taken.push(Area { center, size: xy(16.0, 16.0) }) }
   for gauge in gauges {
@@ -37,7 +46,7 @@ pub fn arrange(
     area =
       choices.min_by(choice => taken.sum(other => choice.overlap(other))) else panic("no spots")
     taken.push(area)
-    tags.push(Tag { text, level: gauge.level(), area })
+    tags.push(Tag { gauge, text, area })
   }
 
   tags

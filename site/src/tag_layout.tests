@@ -13,7 +13,7 @@ test "with every limit shown, no tag covers much of another" {
 
 test "a tag gives the load and then the limit" {
   tags = arrange(Night(Kind.rowan.grow()), [Gauge { branch: 1, load: 7, limit: 14 }], 11.0, false)
-  expect tags.map(tag => (tag.text, tag.level)) == [("7/14", :critical)]
+  expect tags.map(tag => (tag.text, tag.gauge.level())) == [("7/14", :critical)]
 }
 
 test "a tag moves along its branch to keep the rain's target in view" {

@@ -1,10 +1,9 @@
 // Paints all that's in front of the backdrop, from the back to the front.
 import browser
+import ../aids { Aids }
 import ../rules/aim { Aim }
 import ../rules/night { Night }
-import ../rules/strain
-import ../rules/vector { Vector, xy }
-import ../tag_layout
+import ../rules/vector { xy }
 import ./berries
 import ./brush { Pen }
 import ./ice
@@ -43,21 +42,11 @@ pub fn Scene.paint(self, pen: Pen) {
   @paint_cloud(pen)
 }
 
-// The guide and the tags. At sunrise they're out of the way, unless the limits were asked for.
 fn Scene.paint_aids(self, pen: Pen) {
-  if @night.outcome() == :won and not @shows_all_limits { return }
-  var aimed: Size? = none, target: Vector? = none
-  if @night.takes_more_rain() {
-    sight = @aim.trace(@night.world())
-    rain.guide(pen, sight.path, @seconds)
-    aimed = sight.branch
-    target = sight.path.last()
-  }
-
-  gauges = strain.shown(@night.burden, aimed, @shows_all_limits)
-  tags.veins(pen, @night.course, gauges)
-  arranged = tag_layout.arrange(@night, gauges, @lettering, @shows_all_limits, target: target)
-  tags.paint(pen, arranged, @lettering)
+  aids = Aids(@night, @aim, @shows_all_limits, @lettering)
+  rain.guide(pen, aids.guide, @seconds)
+  tags.veins(pen, @night.course, aids.tags)
+  tags.paint(pen, aids.tags, @lettering)
 }
 
 // The cloud lifts and thins as the night ends.

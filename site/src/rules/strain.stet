@@ -6,12 +6,21 @@ pub type Level = easy | heavy | critical
 
 pub data Gauge { branch: Size, load: Size, limit: Size }
 
+// Whether these are the figures that decide when the branch snaps.
+pub spec fn Gauge.is_true_of(self, tree: Burden) -> Bool {
+  @branch < tree.limbs.size and @load == tree.loads[@branch] and @limit == tree.limbs[@branch].limit
+}
+
 // A branch is critical when one more burst could snap it.
 pub fn Gauge.level(self) -> Level {
+  claim (result == :critical) == (@limit - @load < burst_size)
+
   if @load + burst_size > @limit { :critical } else if @load * 2 >= @limit { :heavy } else { :easy }
 }
 
 pub fn gauge(tree: Burden, branch: Size) -> Gauge {
+  claim result.branch == branch and result.is_true_of(tree)
+
   Gauge { branch, load: tree.loads[branch], limit: tree.limbs[branch].limit }
 }
 
@@ -19,16 +28,20 @@ pub fn gauge(tree: Burden, branch: Size) -> Gauge {
 // on the twig that's `aimed` at.
 pub fn shown(tree: Burden, aimed: Size?, shows_all: Bool) -> List<Gauge> {
   // The figures that are shown are the ones that decide a snap.
-  claim every it in result {
-    it.branch < tree.limbs.size
-      and it.load == tree.loads[it.branch]
-      and it.limit == tree.limbs[it.branch].limit
-  }
+  claim every it in result { it.is_true_of(tree) and tree.is_standing(it.branch) }
 
   // A branch that one more burst could snap is never left without its gauge.
   claim every branch in 0..tree.limbs.size {
     if tree.is_standing(branch) and tree.loads[branch] + burst_size > tree.limbs[branch].limit {
-      result.has(gauge(tree, branch))
+      any it in result { it.branch == branch }
+    }
+  }
+
+  // Nor is a standing branch that was asked for, or aimed at.
+  claim every branch in 0..tree.limbs.size {
+    is_aimed_at = aimed is some(twig) and burden.grows_from(tree.limbs, twig, branch)
+    if tree.is_standing(branch) and (shows_all or is_aimed_at) {
+      any it in result { it.branch == branch }
     }
   }
 
