@@ -48,8 +48,8 @@ test "rain on the first berry seals it, and the score and the picture both say s
 // The color at the top edge of a branch's tag, which is clear of its lettering.
 fn tag_color(tab: BrowserTab, night: Night, gauges: [Gauge], branch: Size) -> TestColor {
   tags = tag_layout.arrange(night, gauges, 11.0, gauges.size > 10)
-  index = gauges.find_where(gauge => gauge.branch == branch) else panic("it has no tag")
-  painted_at(tab, tags[index].area.center - vector.xy(0.0, 5.8))
+  tag = tags.first_where(it => it.gauge.branch == branch) else panic("it has no tag")
+  painted_at(tab, tag.area.center() - vector.xy(0.0, 5.8))
 }
 
 test "the riskiest branch is named with its load and limit, and is tagged on the tree" {
