@@ -28,6 +28,14 @@ pub data Scene {
 }
 
 pub fn Scene.paint(self, pen: Pen) {
+  // Every tag that's worked out for this scene is handed to the painter.
+  claim any Aids.new(night, aim, shows_all, _) returned aids {
+    identical(night, @night)
+      and aim == @aim
+      and shows_all == @shows_all_limits
+      and every tag in aids.tags { tags.paint_one(_, tag, _) called }
+  }
+
   sunrise.beams(pen, @light, @seconds)
   ice.paint_behind(pen, @night, @light)
   wood.paint(pen, @night.course, @light)

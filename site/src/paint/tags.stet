@@ -31,6 +31,8 @@ pub fn veins(pen: Pen, shape: Course, tags: [Tag]) {
 
 // The lines go under all of the tags, so that none is drawn over a figure.
 pub fn paint(pen: Pen, tags: [Tag], lettering: F64) {
+  claim every tag in tags { paint_one(_, tag, _) called }
+
   for tag in tags { tie(pen, tag, lettering) }
 
   pen.font = "600 {lettering}px system-ui, sans-serif"
