@@ -5,6 +5,9 @@ import ./orchard { Kind }
 pub type Stars = Int where 1 <= it <= 3
 
 pub fn stars(kind: Kind, bursts: Int) -> Stars {
+  claim (result == 3) == (bursts <= kind.par)
+  claim (result == 1) == (bursts * 2 > kind.par * 3)
+
   if bursts <= kind.par { 3 } else if bursts <= kind.par * 3 / 2 { 2 } else { 1 }
 }
 
@@ -16,6 +19,9 @@ pub fn Records.best(self, kind: Kind) -> Int? { @fewest_bursts.get(kind.name) }
 
 pub fn Records.add(edit self, kind: Kind, bursts: Int) {
   claim @best(kind) == min(bursts, (old self).best(kind) else bursts)
+
+  // One tree's score earns nothing on another.
+  claim every other in Kind.all { other == kind or @best(other) == (old self).best(other) }
 
   // No record is ever lost or made worse.
   claim every name, before in old @fewest_bursts {

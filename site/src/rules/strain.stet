@@ -58,6 +58,13 @@ pub fn shown(tree: Burden, aimed: Size?, shows_all: Bool) -> List<Gauge> {
 
 // Of the branches that carry any ice, the one that has room for the fewest drops more.
 pub fn tightest(tree: Burden) -> Gauge? {
+  claim match result {
+    some(it) => it.is_true_of(tree) and it.load > 0 and every branch, load in tree.loads {
+      load == 0 or it.limit - it.load <= tree.limbs[branch].limit - load
+    }
+    none => every load in tree.loads { load == 0 }
+  }
+
   gauges = List.filled_by(tree.limbs.size, branch => gauge(tree, branch))
   gauges.filter(it => it.load > 0).min_by(it => it.limit - it.load)
 }
