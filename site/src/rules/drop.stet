@@ -204,6 +204,8 @@ fn Drop.pass_knot(edit self, world: World, branch: Size, knot: Int, speed: F64) 
 }
 
 fn steeper_twig(world: World, branch: Size, knot: Int, slope: F64) -> Size? {
+  claim if result is some(twig) { world.course.has_standing(twig) }
+
   twig = try world.tree.branches.find_where(it => it.parent == branch and it.fork == knot)
   is_steeper = heading(world.course.peg(twig, 0).angle).y > max(slope, 0.0)
   if is_steeper and world.course.boughs[twig].is_standing() { twig } else { none }

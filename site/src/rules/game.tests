@@ -64,6 +64,23 @@ test "neither Undo nor Start over and then Undo goes back from a sunrise" {
   expect game.night == Game(:crabapple).night and not game.can_undo()
 }
 
+test "starting over keeps to the same tree" {
+  kind = each(Kind.all)
+  var game = Game(kind)
+  pour(edit game, 260, ticks: 0)
+  game.start_over()
+  expect game.night == Night(kind.grow())
+}
+
+test "Undo can bring on the sunrise, if the drops that were falling seal the last berry" {
+  var game = Game(:crabapple)
+  for x in crabapple_solution[..4] { pour(edit game, x) }
+  pour(edit game, crabapple_solution[4], ticks: 46)
+  pour(edit game, 260, ticks: 46)
+  game.undo()
+  expect game.night.outcome() == :won and game.night.bursts == 5
+}
+
 // The last two are runs of bursts, which reach endings that single ones seldom would.
 type Move = rain(Aim) | short_wait | long_wait | undo | start_over | flood | solve
 type Moves = List<Move> where it.size <= 10

@@ -60,6 +60,7 @@ test "a limb that snaps drops all of its ice on the ground" {
   while night.outcome() == :playing and night.bursts < 20 { seen.append(pour(edit night, 500)) }
   expect night.burden.snapped == [limb] and seen.count(it => it is :snapped(_)) == 1
   expect night.burden.ice.is_empty() and night.ground.size == night.bursts * 10
+  expect night.ground.all(x => x > 380.0)
 }
 
 test "the guide ends where the rain first strikes" {
