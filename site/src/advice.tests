@@ -1,5 +1,7 @@
 import test_tabs { BrowserTab, css, role, wait }
-import ./driving { click_at, drops, glaze_crabapple, let_freeze, open_game, painted_at }
+import ./driving {
+  click_at, crabapple_solution, drops, glaze_crabapple, let_freeze, open_game, painted_at,
+}
 import ./rules/vector { xy }
 
 with test_tabs
@@ -27,6 +29,7 @@ test "too much rain in one place brings a warning, then a snap, which can be tak
   expect tab.texts(css(".advice > :is(h2, p)"))
     == ["The limb snapped", "It could carry 35 drops, and the ice came to 36."]
   expect drops(tab)[2] >= 36 and has_wood_in_the_snow(tab)
+  expect tab.stored(:local, "records") is none
   before = drops(tab)
   click_at(tab, 600.0)
   expect drops(tab) == before
@@ -78,4 +81,23 @@ test "the sun rises on a glazed tree, and night falls again on the next" {
   expect tab.is_visible("Rowan")
   tab.click("Trees")
   expect tab.texts(css(".trees small"))[..2] == ["Best 5 · par 6", "4 berries · par 8"]
+}
+
+test "no score is saved until the last drop has frozen" {
+  set_time_limit(180s)
+  tab = open_game()
+  for x in crabapple_solution {
+    let_freeze(tab)
+    wait(2s)
+    click_at(tab, x)
+  }
+
+  // This burst misses the tree, and is still falling when the last berry is sealed, at 3.7 s.
+  wait(3s)
+  click_at(tab, 28.0)
+  while not tab.is_visible("3 of 3 sealed") { wait(250ms) }
+  expect tab.has_text(role(:status), "Now the last drops have to freeze")
+  expect tab.stored(:local, "records") is none
+  let_freeze(tab)
+  expect tab.stored(:local, "records")?.contains(`"crabapple":6`) == true
 }

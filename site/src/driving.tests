@@ -28,7 +28,7 @@ pub fn let_freeze(tab: BrowserTab) {
   while drops(tab)[0] > 0 { wait(1s) }
 }
 
-const crabapple_solution = [452.0, 117.0, 550.0, 557.0, 552.0]
+pub const crabapple_solution = [452.0, 117.0, 550.0, 557.0, 552.0]
 
 pub fn glaze_crabapple(tab: BrowserTab) {
   for x in crabapple_solution {

@@ -20,6 +20,16 @@ test "a click beside the tree puts ten drops on the ground there" {
   expect drops(tab) == [0, 0, 10] and painted_at(tab, xy(28.0, 703.0)).a > 200
 }
 
+// The first drop falls for 1.66 seconds, and the last one leaves the cloud 0.38 seconds after it.
+test "the rain keeps time with the clock" {
+  tab = open_game()
+  click_at(tab, 28.0)
+  wait(1.25s)
+  expect drops(tab) == [10, 0, 0]
+  wait(1.25s)
+  expect drops(tab) == [0, 0, 10]
+}
+
 test "a drag throws the rain sideways, into the tree" {
   tab = open_game()
   tab.point_at(stage, 28.0, 400.0)

@@ -74,6 +74,28 @@ test "the riskiest branch is named with its load and limit, and is tagged on the
   expect (color.r, color.g, color.b) == (0xff, 0xc3, 0x5c)
 }
 
+test "a branch that one more burst could snap turns red, and the warning gives its tag" {
+  set_time_limit(120s)
+  tab = open_game()
+  for _ in 0..7 {
+    click_at(tab, 260.0)
+    let_freeze(tab)
+    wait(2s)
+  }
+
+  tab.point_at(stage, 28.0, 400.0)
+  wait(500ms)
+  night = replay(List.filled(7, 260))
+  limb = 5
+  expect tab.texts(css(".strain.critical b")) == ["26 of 35 drops"]
+  expect tab.texts(css(".advice p"))
+    == ["Careful. One more burst could snap the limb that's tagged 26/35."]
+  color = tag_color(tab, night, strain.shown(night.burden, none, false), limb)
+  expect (color.r, color.g, color.b) == (0xff, 0x7a, 0x59)
+  vein = painted_at(tab, night.course.peg(limb, 1).at)
+  expect vein.r > vein.b + 40
+}
+
 test "Limits tags every branch, until it's pressed again" {
   tab = open_game()
   night = replay([])
@@ -113,18 +135,22 @@ test "aiming at a twig tags the limb that it grows from" {
 }
 
 test "a berry that's partly iced shows which sides are left, and doesn't count" {
+  // The second of these is one side short.
+  (x, berry, fewest) = each((580, 2, 1), (448, 1, 5))
   tab = open_game()
-  click_at(tab, 580.0)
+  click_at(tab, F64(x))
   let_freeze(tab)
   wait(2s)
-  night = replay([580])
-  covered = List.filled_by(6, side => night.burden.ice.any(piece => piece.seat == :berry(2, side)))
+  night = replay([x])
+  covered =
+    List.filled_by(6, side => night.burden.ice.any(piece => piece.seat == :berry(berry, side)))
   count = covered.count(it => it)
-  expect 0 < count < 6 and tab.is_visible("0 of 3 sealed")
-  expect tab.attribute(css(".berries li:last-child .coat"), "stroke-dasharray") == "{count} 6"
+  expect fewest <= count < 6 and tab.is_visible("0 of 3 sealed") and tab.count(css(".sealed")) == 0
+  expect tab.attribute(css(".berries li:nth-child({berry + 1}) .coat"), "stroke-dasharray")
+    == "{count} 6"
 
   // A bead is blue, and the fruit under a bare side is red.
-  center = night.course.berry_center(night.tree, 2)
+  center = night.course.berry_center(night.tree, berry)
   colors = List.filled_by(6, side => painted_at(tab, center + coat.offset(F64(side)) * 0.7))
   expect colors.map(color => color.b > color.r) == covered
 }
