@@ -37,6 +37,9 @@ pub fn Aids.new(night: Night, aim: Aim, shows_all: Bool, lettering: F64) -> Aids
     if tree.is_standing(branch) and (shows_all or is_aimed_at) { result.has_tag_on(branch) }
   }
 
+  // A limit that can't be read isn't shown.
+  claim tag_layout.none_overlap(result.tags)
+
   if night.outcome() == :won and not shows_all { return Aids {} }
   var aids = Aids {}
   if night.takes_more_rain() {

@@ -1,10 +1,10 @@
 // Finds a place for each branch's tag, where it hides no other tag and no berry.
 import ./area { Area, are_apart }
-import ./rules/aim
 import ./rules/coat
 import ./rules/course { Peg }
 import ./rules/night { Night }
 import ./rules/strain { Gauge }
+import ./rules/tree { scene_height, scene_width }
 import ./rules/vector { Vector, xy }
 
 // `anchor` is the point of the branch that the tag sits on, or that a line ties it to.
@@ -31,8 +31,15 @@ pub spec fn none_overlap(tags: [Tag]) -> Bool {
   }
 }
 
-// The part of the scene that's below the cloud.
-const room = Area { left: 0, top: 70, width: 760, height: 670 }
+// Tags keep to the part of the scene that's below the cloud.
+const sky_depth = 70
+
+const room = Area {
+  left: 0,
+  top: sky_depth,
+  width: scene_width.to_int_clamped(),
+  height: scene_height.to_int_clamped() - sky_depth,
+}
 
 // `lettering` is the height of the text. In a crowd, a branch with no ice shows only its limit.
 // `target` is where the rain will strike, which is kept in view too.
