@@ -18,37 +18,70 @@ Drops bounce, cling, run downhill and freeze. Under level wood they build icicle
 drops or more leads later water off its twig. Ice bends its branch, and all that grows from it.
 
 A tag such as 12/20 gives a branch's load and its limit, in drops. Tags show on the branches that
-you're aiming at and on those under strain, and Limits shows them all. Undo takes back a burst, a
-snap or Start over, at no cost, until the sun rises. Par earns three stars, and up to half as many
-bursts again earns two. The browser keeps your best scores, but not a tree that's half done.
+you're aiming at and on those under strain. Limits shows them all, and then a bare branch's tag has
+just its limit. A tag with no room on its branch sits nearby, and a line ties it back.
+
+Undo takes back a burst, a snap or Start over, at no cost, until the sun rises. Once the last berry
+is sealed, the cloud gives no more rain. Par earns three stars, and up to half as many bursts again
+earns two. The browser keeps your best scores, but not a tree that's half done.
 
 ## The rules, and how they're checked
 
+The proofs are about the rules' own functions, and say nothing of a call that panics. That the page
+calls them, keeps time and shows their answers is only tested, except where this says otherwise.
+
 **Every drop ends frozen on the tree or on the ground, and is counted once.**
 - Proved: the drops that are falling, on the tree and on the ground always add up to those that were
-  released, even when a branch snaps and sheds its ice. None is still water after 20 seconds of play.
-- That second proof rests on a backstop, which would put such a drop on the ground. Tests find that
+  released, even when a branch snaps and sheds its ice. Until something snaps, no ice leaves the
+  tree. No drop is still water after 20 seconds of play.
+- That last proof rests on a backstop, which would put such a drop on the ground. Tests find that
   drops freeze by themselves in under half that time. How a drop moves, and where it ends, are only
   tested.
 
+**Ice becomes part of the obstacle course, and bends its branch.**
+- Proved: the tree that the rain meets has the same drops at each knot as the tree that's weighed,
+  and the same branches standing. No falling drop strikes a snapped branch, or what hung from it.
+- Only tested: the glaze, icicles and bending that come of those drops, and that a falling drop
+  strikes whatever is in its way. The search for that is compared with a slow one that looks at
+  every link, icicle and berry.
+- The ice on a berry makes it no bigger a target. Its shell and its own small icicle are only paint.
+
 **A branch carries the ice on all its smaller twigs, and breaks only past its shown limit.**
-- Proved: a branch's load is the ice on it and on all that grows from it. It snaps only when a drop
-  would take it past its limit, and it's never left holding more. A snap takes no other branch's ice.
-- Proved: the figures that are picked for the tags are those same loads and limits, and they include
-  every standing branch that ten more drops could snap. Painting the tags is only tested.
-- If one drop is too much for several branches, the one furthest out snaps. That's only tested.
+- Proved: a branch's load is the ice on it, on its berries, and on all that grows from it. It snaps
+  only when a drop would take it past its limit, and it's never left holding more. If one drop is
+  too much for several branches, the one furthest out snaps. A snap takes no other branch's ice.
+- Proved: each tag's text is its branch's load and limit, and only a load of 0 is ever left out.
+  Until sunrise, every standing branch that one more burst could snap has a tag. With Limits on,
+  every standing branch has. The riskiest branch is the loaded one that has the least room left.
+- Proved: no two tags overlap at all, at any size of lettering, and each one is handed to the
+  function that paints a tag. What that paints is only tested, by its color and by finding ink at
+  each character. No test reads the digits off the canvas.
+- Only tested, on phones down to 320 by 568: the tags are all inside the scene and clear of the
+  berries, and each is on its branch or tied to it. On the smallest, Limits makes some long lines.
+  In a much smaller window it can push tags out of sight, though warnings get their places first.
+  Which twig is being aimed at is only tested too.
 
 **A berry counts when ice fully surrounds it.**
-- Proved: a berry is sealed just when each of its six sides has a frozen drop. The night is won just
-  when every berry is sealed, every drop has frozen, and nothing has snapped.
+- Proved: a berry is sealed, and counted as sealed, just when each of its six sides has a frozen
+  drop. The night is won just when every berry is sealed, every drop has frozen, and nothing has
+  snapped. A night that's won or lost stays so as time passes.
+- Proved: a burst is released just when nothing has snapped, some berry is still unsealed, and the
+  cloud has emptied.
 - Tested, for all 64 ways to ice those sides: a berry is sealed just when no line out from its middle
   misses the ice. Only drops that freeze on the berry itself count, and not an icicle beside it.
 
-It's also proved that adding a score never loses a record or makes one worse.
+**Undo goes back until the sun rises.**
+- Proved: Undo is on offer after each burst, and after starting an unfinished night over. It does
+  nothing to a won night, and isn't on offer after starting one over. It leaves no drop falling, and
+  only stops at a snap if there's nothing further back.
+- Which night it goes back to is only tested, against a plain list of nights, in random play.
 
-The rest is only tested: the bending, the icicles, Undo, that each tree can be glazed under par, the
-controls, and the main figures and shapes that the page shows. The sunrise's beams, the glints and
-the robin have only been looked at. Nobody has listened to the sound.
+It's also proved that the stars follow par as above, and that adding a score never loses a record,
+makes one worse, or changes another tree's. That a score is saved only at sunrise is only tested.
+
+So are the controls, the main figures and shapes that the page shows, and that each tree can be
+glazed under par. The sunrise's beams, the glints and the robin have only been looked at. Nobody has
+listened to the sound.
 
 ## The code
 
@@ -58,6 +91,7 @@ the robin have only been looked at. Nobody has listened to the sound.
 | rules/drop, contact, course | How a drop moves, and how ice shapes and bends the tree |
 | rules/tree, growth, orchard | The six trees, which grow from seeds |
 | rules/aim, grip, game, records | Aiming, Undo and scores |
+| aids, tag_layout, area | Which tags are shown, what they say and where they go, with their claims |
 | play, saved, sound | The page's state |
 | app, stage, tally, advice, controls, picker, help | The views |
 | paint/ | The canvas, with a file for each thing in the picture |
