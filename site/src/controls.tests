@@ -1,5 +1,6 @@
-import test_tabs { BrowserTab, role, wait }
-import ./driving { drops, let_freeze, open_game, painted_at, stage }
+import test_tabs { BrowserTab, css, role, wait }
+import ./driving { click_at, drops, let_freeze, open_game, painted_at, stage }
+import ./rules/orchard { Kind }
 import ./rules/vector { xy }
 
 with test_tabs
@@ -71,4 +72,29 @@ test "the sound stays off after a reload" {
   expect tab.attribute("Sound", "aria-pressed") == "false"
   tab.press("m")
   expect tab.attribute("Sound", "aria-pressed") == "true"
+}
+
+// The tree's name and its figures, as the score gives them.
+fn score(tab: BrowserTab) -> List<Text> { tab.texts(css(".score :is(h2, p, dd)")) }
+
+// Runs a command by its key. In the picker, that goes on to choose `kind`.
+fn use_command(tab: BrowserTab, command: Command<Action>, kind: Kind) {
+  tab.press(command.keys)
+  if command.id == :trees { tab.click(css(".trees b", text: kind.title)) }
+  if tab.is_visible(role(:dialog)) { tab.press("escape") }
+}
+
+test "no command costs an unfinished tree, even if it's used twice" {
+  set_time_limit(120s)
+  tab = open_game()
+  click_at(tab, 128.0)
+  let_freeze(tab)
+  before = score(tab)
+  for command in commands.filter(it => it.id != :undo) {
+    for kinds in [[Kind.rowan, :elder], [:rowan, :crabapple], [:crabapple, :crabapple]] {
+      for kind in kinds { use_command(tab, command, kind) }
+      if score(tab) != before { tab.press("z") }
+      expect score(tab) == before
+    }
+  }
 }
