@@ -21,9 +21,10 @@ A tag such as 12/20 gives a branch's load and its limit, in drops. Tags show on 
 you're aiming at and on those under strain. Limits shows them all, and then a bare branch's tag has
 just its limit. A tag with no room on its branch sits nearby, and a line ties it back.
 
-Undo takes back a burst, a snap or Start over, at no cost, until the sun rises. Once the last berry
-is sealed, the cloud gives no more rain. Par earns three stars, and up to half as many bursts again
-earns two. The browser keeps your best scores, but not a tree that's half done.
+Undo takes back a burst, a snap, Start over or a change of tree, at no cost, until the sun rises.
+Once the last berry is sealed, the cloud gives no more rain. Par earns three stars, and up to half
+as many bursts again earns two. The browser keeps your best scores, but a reload loses a tree that's
+half done.
 
 ## The rules, and how they're checked
 
@@ -71,9 +72,9 @@ calls them, keeps time and shows their answers is only tested, except where this
   misses the ice. Only drops that freeze on the berry itself count, and not an icicle beside it.
 
 **Undo goes back until the sun rises.**
-- Proved: Undo is on offer after each burst, and after starting an unfinished night over. It does
-  nothing to a won night, and isn't on offer after starting one over. It leaves no drop falling, and
-  only stops at a snap if there's nothing further back.
+- Proved: Undo is on offer after each burst, and after leaving an unfinished night, for the same
+  tree or another. It does nothing to a won night, and isn't on offer after leaving one. It leaves
+  no drop falling, and only stops at a snap if there's nothing further back.
 - Which night it goes back to is only tested, against a plain list of nights, in random play.
 
 It's also proved that the stars follow par as above, and that adding a score never loses a record,

@@ -76,6 +76,7 @@ test "the sun rises on a glazed tree, and night falls again on the next" {
   evening = tab.color_at(css("#backdrop"), 900.0, 520.0)
   expect evening.b > evening.r + 40
   expect tab.is_visible("Rowan") and tab.is_visible("0 of 4 sealed") and drops(tab) == [0, 0, 0]
+  expect tab.is_disabled("Undo")
 
   tab.reload()
   expect tab.is_visible("Rowan")

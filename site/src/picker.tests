@@ -30,7 +30,7 @@ test "choosing the tree in play keeps its ice, and choosing another starts that 
   tab.click("Trees")
   expect tab.is_visible(role(:dialog))
   tab.click(css(".trees b", text: "Old red elder"))
-  expect drops(tab).sum() == 0 and tab.is_visible("0 of 6 sealed") and tab.is_disabled("Undo")
+  expect drops(tab).sum() == 0 and tab.is_visible("0 of 6 sealed") and tab.is_enabled("Undo")
 }
 
 test "Undo brings back a tree that was left half done for another" {

@@ -33,7 +33,7 @@ var unspent_seconds = 0.0
 
 pub fn start(next: Kind) {
   drop_grip()
-  @game = Game(next)
+  @game.start(next)
 }
 
 pub fn start_over() { @game.start_over() }

@@ -1,17 +1,22 @@
-// A night on one tree, with a way back from each burst.
+// The night in play, with a way back from each burst and each fresh start.
 import extra/undo
 import ./aim { Aim }
 import ./night { Happening, Night }
 import ./orchard { Kind }
 
-pub type Game { pub readonly kind: Kind, pub readonly night: Night, history: undo.History<Night> }
+// What Undo goes back to, which may be on another tree.
+data Turn { kind: Kind, night: Night }
+
+pub type Game { pub readonly kind: Kind, pub readonly night: Night, history: undo.History<Turn> }
   claim @history.max_steps > 0
 
 pub fn Game.new(kind: Kind) -> Game {
   claim result.kind == kind and result.night.bursts == 0 and not result.can_undo()
 
-  Game { kind, night: Night(kind.grow()), history: undo.History<Night>.new() }
+  Game { kind, night: Night(kind.grow()), history: undo.History<Turn>.new() }
 }
+
+fn Game.turn(self) -> Turn { Turn { kind: @kind, night: @night } }
 
 pub fn Game.tick(edit self) -> List<Happening> {
   claim @night.bursts == old @night.bursts and identical(@history, old @history)
@@ -29,7 +34,7 @@ pub fn Game.release(edit self, from: Aim) -> Bool {
   }
 
   if not @night.can_release() { return false }
-  @history.record(@night)
+  @history.record(@turn())
   @night.release(from)
 }
 
@@ -50,20 +55,37 @@ pub fn Game.undo(edit self) {
   claim if @night.outcome() == :lost { not @can_undo() }
 
   if not @can_undo() { return }
-  while @history.undo(edit @night) {
-    @night.settle()
-    if @night.outcome() != :lost { return }
+  var turn = @turn()
+  while @history.undo(edit turn) {
+    turn.night.settle()
+    if turn.night.outcome() != :lost { break }
   }
+
+  @kind = turn.kind
+  @night = turn.night
 }
 
-// Undo can reverse this, so that a slip of the finger doesn't cost an unfinished tree.
-pub fn Game.start_over(edit self) {
-  claim @kind == old @kind and @night.bursts == 0
+// Starts a tree bare, whether it's this one or another. Undo can reverse that, so that a slip of
+// the finger doesn't cost an unfinished tree.
+pub fn Game.start(edit self, kind: Kind) {
+  claim @kind == kind and @night.bursts == 0
 
   // An unfinished night can be brought back, and a won night can't.
   claim if old @night.bursts > 0 { @can_undo() == ((old @night).outcome() != :won) }
 
-  if @night.bursts == 0 { return }
-  if @night.outcome() == :won { @history.clear() } else { @history.record(@night) }
-  @night = Night(@kind.grow())
+  // Leaving a bare tree forgets nothing, and adds no step to go back through.
+  claim if old @night.bursts == 0 { identical(@history, old @history) }
+
+  if @night.bursts > 0 {
+    if @night.outcome() == :won { @history.clear() } else { @history.record(@turn()) }
+  }
+
+  @kind = kind
+  @night = Night(kind.grow())
+}
+
+pub fn Game.start_over(edit self) {
+  claim @kind == old @kind and @night.bursts == 0
+
+  @start(@kind)
 }
