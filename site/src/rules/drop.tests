@@ -103,3 +103,20 @@ test "a drop falls when its branch snaps, whatever it was holding on to" {
   while step == :moved { step = drop.advance(world) }
   expect step == :landed and drop.at.x == 565.0
 }
+
+test "an icicle at a fork leads off the water that comes down the twig" {
+  // The twig leaves the limb at knot 4, where x = 426.3.
+  journey = follow(436.0, 300.0, 1.9, ice: on_limb(List.filled(3, :bark(4))))
+  expect journey.end == :landed and journey.at.x.is_near(426.3, 1.0)
+}
+
+test "water doesn't run past an icicle at the base of a limb" {
+  grown = signpost(slope: -0.5)
+  course = iced(grown, pile(limb, 0, 3))
+  var drop = Drop { at: course.peg(limb, 2).at, motion: :running(limb, 2.0, 0.0), warmth: 3.0 }
+  while drop.motion is :running(samples.limb, _, _) {
+    expect drop.advance(World { tree: grown, course, ice: [] }) == :moved
+  }
+
+  expect (drop.motion is :on_icicle(samples.limb, 0, _)) == (course.peg(limb, 0).icicle > 0.0)
+}
