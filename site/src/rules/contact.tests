@@ -1,7 +1,7 @@
 import random
 import ./burden { Ice }
 import ./orchard { Kind }
-import ./samples { iced, limb, pile, signpost, twig }
+import ./samples { heaps, iced, limb, pile, signpost, twig }
 import ./vector { heading, xy }
 
 const rightward = xy(100.0, 0.0)
@@ -81,17 +81,6 @@ fn deepest_overlap(rods: [Rod], at: Vector, velocity: Vector) -> F64 {
   }
 
   deepest
-}
-
-// Heaps of ice at random knots, which are enough to grow long icicles and snap a few twigs.
-fn heaps(grown: Tree, edit rng: random.Rng) -> List<Ice> {
-  var ice = List<Ice>()
-  for _ in 0..25 {
-    branch = rng.below(grown.branches.size)
-    ice += pile(branch, rng.below(grown.branches[branch].knots.size), 1 + rng.below(16))
-  }
-
-  ice
 }
 
 test "the quick search finds what a look at every link, icicle and berry does" (

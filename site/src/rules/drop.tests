@@ -1,5 +1,7 @@
+import random
 import ./burden { Burden }
-import ./samples { iced, limb, pile, signpost, twig }
+import ./orchard { Kind }
+import ./samples { heaps, iced, limb, pile, signpost, twig }
 
 data Journey { end: Step, at: Vector, bounces: Int }
 
@@ -119,4 +121,42 @@ test "water doesn't run past an icicle at the base of a limb" {
   }
 
   expect (drop.motion is :on_icicle(samples.limb, 0, _)) == (course.peg(limb, 0).icicle > 0.0)
+}
+
+// The stretch of `branch` that a drop ran along in one tick, in knots, if it's still on the bark.
+fn stretch_run(grown: Tree, branch: Size, from: F64, after: Motion) -> (F64, F64)? {
+  :running(next, along, _) = after else return none
+  to = if next == branch {
+    along
+  } else if grown.branches[next].parent == branch {
+    F64(grown.branches[next].fork)
+  } else {
+    0.0
+  }
+
+  (min(from, to), max(from, to))
+}
+
+test "no running drop gets past an icicle of three drops, however it came there" (
+  kind: Kind,
+  seed: u16,
+) {
+  set_time_limit(120s)
+  var rng = random.new(seed)
+  grown = kind.grow()
+  course = iced(grown, heaps(grown, edit rng))
+  for _ in 0..40 {
+    // A drop can cling anywhere along a link, and that includes right on a knot.
+    start = rng.below(grown.branches.size)
+    place = F64(rng.below(grown.branches[start].last_knot() * 4 + 1)) / 4.0
+    speed = mix(-150.0, 150.0, rng.float())
+    var drop = Drop { at: Vector {}, motion: :running(start, place, speed), warmth: 3.0 }
+    while drop.motion is :running(branch, from, _) {
+      if drop.advance(World { tree: grown, course, ice: [] }) != :moved { break }
+      (low, high) = stretch_run(grown, branch, from, drop.motion) else break
+      for knot, peg in course.boughs[branch].pegs {
+        expect not (low <= F64(knot) <= high and peg.icicle > 0.0 and peg.pile >= 3)
+      }
+    }
+  }
 }

@@ -1,5 +1,6 @@
 // A small tree for tests, whose shape is simple enough to reason about, and ways to ice a tree.
 import math { pi }
+import random
 import ./burden { Burden, Ice }
 import ./course { Course }
 import ./tree { Berry, Branch, Knot, Tree }
@@ -45,4 +46,15 @@ pub fn iced(grown: Tree, ice: [Ice]) -> Course {
 
 pub fn pile(branch: Size, knot: Int, drops: Size) -> List<Ice> {
   List.filled(drops, Ice { branch, seat: :bark(knot) })
+}
+
+// Heaps of ice at random knots, which are enough to grow long icicles and snap a few twigs.
+pub fn heaps(grown: Tree, edit rng: random.Rng) -> List<Ice> {
+  var ice = List<Ice>()
+  for _ in 0..25 {
+    branch = rng.below(grown.branches.size)
+    ice += pile(branch, rng.below(grown.branches[branch].knots.size), 1 + rng.below(16))
+  }
+
+  ice
 }
