@@ -1,5 +1,4 @@
 import random
-import ./burden { Ice }
 import ./orchard { Kind }
 import ./samples { heaps, iced, limb, pile, signpost, twig }
 import ./vector { heading, xy }

@@ -131,12 +131,13 @@ fn shape_ice(edit pegs: List<Peg>, grown: Tree, branch: Int) {
   }
 }
 
-// None hangs right beside a stalk, where it would hide the berry and take all of its water.
+// None hangs right beside a stalk, where it would hide the berry and take all of its water. Nor
+// does one hang from the base of a branch, which is inside its parent's wood.
 fn can_hang_icicle(grown: Tree, branch: Int, knot: Int) -> Bool {
   wood = grown.branches[branch].knots[knot]
   is_hanging_tip = knot == grown.branches[branch].last_knot() and heading(wood.angle).y > 0.0
   is_by_stalk = grown.berries.any(berry => berry.branch == branch and (berry.knot - knot).abs() < 2)
-  (wood.is_level() or is_hanging_tip) and not is_by_stalk
+  (wood.is_level() or is_hanging_tip) and not is_by_stalk and knot > 0
 }
 
 // Each drop adds less than the last, since the icicle widens too.

@@ -160,10 +160,10 @@ fn Drop.run(edit self, world: World, branch: Size, from: F64, last_speed: F64) -
   }
 
   if along < 0.0 { return @leave_base(world.tree, branch) }
-  if along.floor() != from.floor() or along > F64(pegs.size - 1) {
-    @pass_knot(world, branch, max(along, from).to_int_clamped(), speed)
-  }
 
+  // A drop that has just come off a twig starts right on a knot, which counts as passing it.
+  furthest = max(along, from).floor()
+  if furthest >= min(along, from) { @pass_knot(world, branch, furthest.to_int_clamped(), speed) }
   :moved
 }
 
