@@ -58,6 +58,20 @@ test "a drop runs past a sealed berry, and drips from the tip" {
   expect journey.end == :landed and journey.at.x > 611.0
 }
 
+// The berry's middle is at (565, 413), and its shell is painted out to 14.5 from there.
+test "a sealed berry's shell is in a falling drop's way" {
+  expect follow(580.5, 404.0, 0.0).end == :landed
+  expect follow(580.5, 404.0, 0.0, ice: full_coat()).end
+    == :froze(Ice { branch: limb, seat: :berry(0, 0) })
+}
+
+test "so is the icicle under a sealed berry" {
+  long_coat = full_coat() + on_limb(List.filled(4, :berry(0, 0)))
+  expect follow(550.0, 433.0, 0.0, ice: full_coat(), velocity: xy(250.0, 0.0)).end == :landed
+  expect follow(550.0, 433.0, 0.0, ice: long_coat, velocity: xy(250.0, 0.0)).end
+    == :froze(Ice { branch: limb, seat: :berry(0, 0) })
+}
+
 test "an icicle leads a warm drop off the limb before it gets to the berry" {
   journey = follow(510.0, 365.0, 5.0, ice: on_limb(List.filled(3, :bark(14))))
   expect journey.end == :landed and journey.at.x.is_near(541.9, 3.0)
