@@ -1,4 +1,5 @@
 import random
+import ./burden { Ice }
 import ./orchard { Kind }
 import ./samples { heaps, iced, limb, pile, signpost, twig }
 import ./vector { heading, xy }
@@ -45,7 +46,25 @@ test "a drop that grazes the icy tip of a level limb strikes it" {
 // A slow model of the course: each solid thing is a rod with round ends, which may taper.
 data Rod { from: Vector, to: Vector, from_radius: F64, to_radius: F64 }
 
-fn rods_of(course: Course, grown: Tree) -> List<Rod> {
+fn ball(center: Vector, radius: F64) -> Rod {
+  Rod { from: center, to: center, from_radius: radius, to_radius: radius }
+}
+
+// A berry as it's painted: with a bead on each icy side, or else with a shell and perhaps an
+// icicle.
+fn rods_of_berry(center: Vector, sides: [Int]) -> List<Rod> {
+  if Set.of(sides).size < 6 {
+    beads = sides.map(side => ball(center + heading(F64(180 + side * 60).to_radians()) * 9.5, 5.0))
+    return beads + [ball(center, 9.5)]
+  }
+
+  if sides.size == 6 { return [ball(center, 14.5)] }
+  root = center + xy(0.0, 14.5)
+  tip = root + xy(0.0, 7.0 * F64(sides.size - 6).sqrt())
+  [ball(center, 14.5), Rod { from: root, to: tip, from_radius: 2.6, to_radius: 0.0 }]
+}
+
+fn rods_of(course: Course, grown: Tree, ice: [Ice]) -> List<Rod> {
   var rods = List<Rod>()
   for bough in course.boughs.filter(it => it.fallen_for is none) {
     for knot, peg in bough.pegs {
@@ -61,9 +80,16 @@ fn rods_of(course: Course, grown: Tree) -> List<Rod> {
     }
   }
 
-  for berry in grown.berries.filter(it => course.boughs[it.branch].fallen_for is none) {
+  for index, berry in grown.berries {
+    if course.boughs[berry.branch].fallen_for is not none { continue }
     center = course.boughs[berry.branch].pegs[berry.knot].at + xy(0.0, 22.0)
-    rods.push(Rod { from: center, to: center, from_radius: 9.5, to_radius: 9.5 })
+    sides = ice.filter_map(piece => if piece.seat is :berry(on, side) and on == index {
+      side
+    } else {
+      none
+    })
+
+    rods += rods_of_berry(center, sides)
   }
 
   rods
@@ -82,18 +108,32 @@ fn deepest_overlap(rods: [Rod], at: Vector, velocity: Vector) -> F64 {
   deepest
 }
 
-test "the quick search finds what a look at every link, icicle and berry does" (
+// Each berry gets from no drops up to twice what would seal it.
+fn coats(grown: Tree, edit rng: random.Rng) -> List<Ice> {
+  var ice = List<Ice>()
+  for index, berry in grown.berries {
+    first = rng.below(6)
+    for drop in 0..rng.below(13) {
+      ice.push(Ice { branch: berry.branch, seat: :berry(index, (first + drop) % 6) })
+    }
+  }
+
+  ice
+}
+
+test "the quick search finds what a look at all of the wood, berries and ice does" (
   kind: Kind,
   seed: u16,
 ) {
   set_time_limit(120s)
   var rng = random.new(seed)
   grown = kind.grow()
-  course = iced(grown, heaps(grown, edit rng))
-  rods = rods_of(course, grown)
+  ice = heaps(grown, edit rng) + coats(grown, edit rng)
+  course = iced(grown, ice)
+  rods = rods_of(course, grown, ice)
 
   // Each drop is put close to some part of the tree, whether that has fallen or not.
-  targets = rods + rods_of(Course(grown), grown)
+  targets = rods + rods_of(Course(grown), grown, [])
   for _ in 0..300 {
     rod = targets[rng.below(targets.size)]
     at = rod.from.toward(rod.to, rng.float()) + heading(rng.float() * 6.3) * (rng.float() * 14.0)
