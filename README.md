@@ -44,8 +44,7 @@ calls them, keeps time and shows their answers is only tested, except where this
   and the same branches standing. No falling drop strikes a snapped branch, or what hung from it.
 - Only tested: the glaze, icicles and bending that come of those drops, and that a falling drop
   strikes whatever is in its way. The search for that is compared with a slow one that looks at
-  every link, icicle and berry.
-- The ice on a berry makes it no bigger a target. Its shell and its own small icicle are only paint.
+  all of the wood, the berries and the ice on both.
 
 **A branch carries the ice on all its smaller twigs, and breaks only past its shown limit.**
 - Proved: a branch's load is the ice on it, on its berries, and on all that grows from it. It snaps

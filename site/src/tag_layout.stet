@@ -135,7 +135,7 @@ fn is_free(choice: Area, taken: [Area]) -> Bool {
 }
 
 fn berry_areas(night: Night) -> List<Area> {
-  width = (2.0 * (coat.ring_radius + coat.bead_radius)).to_int_clamped()
+  width = (2.0 * coat.shell_radius).to_int_clamped()
   List.filled_by(
     night.tree.berries.size,
     berry => area.around(night.course.berry_center(night.tree, berry), width, width),

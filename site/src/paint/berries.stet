@@ -18,7 +18,7 @@ pub fn paint(pen: Pen, night: Night, light: Light) {
     brush.glow(pen, center, 42.0, rgb(0xff4a58), 0.5)
     fruit(pen, center)
     if night.is_sealed(index) {
-      shell(pen, center, coat.drops_on(night.burden.ice, index) - coat.sides, light)
+      shell(pen, center, coat.icicle_length(night.burden.ice, index), light)
     } else {
       beads(pen, center, night, index, light)
     }
@@ -39,13 +39,13 @@ fn beads(pen: Pen, center: Vector, night: Night, berry: Int, light: Light) {
   }
 }
 
-// Once the beads meet, they run together into one clear shell.
-fn shell(pen: Pen, center: Vector, extra_drops: Int, light: Light) {
-  radius = coat.ring_radius + coat.bead_radius
-  if extra_drops > 0 {
-    root = center + xy(0.0, radius - 1.0)
+fn shell(pen: Pen, center: Vector, icicle_length: F64, light: Light) {
+  radius = coat.shell_radius
+  if icicle_length > 0.0 {
+    // It starts just inside the shell, so that no gap shows.
+    root = center + coat.below_shell(-1.0)
     pen.begin_path()
-    ice.add_icicle(pen, root, root + xy(0.0, 7.0 * F64(extra_drops).sqrt()), 2.6)
+    ice.add_icicle(pen, root, center + coat.below_shell(icicle_length), coat.icicle_radius)
     ice.fill_as_ice(pen, light, 0.72)
   }
 

@@ -2,7 +2,7 @@
 // Side 0 is underneath, and they count up clockwise from there.
 import math { pi, tau }
 import ./burden { Ice }
-import ./vector { Vector, heading }
+import ./vector { Vector, heading, xy }
 
 pub const sides = 6
 
@@ -10,6 +10,12 @@ pub const sides = 6
 // neighboring sides overlap, so a full set leaves no gap.
 pub const ring_radius = 9.5
 pub const bead_radius = 5.0
+
+// Once the beads meet, they run together into one shell.
+pub const shell_radius = ring_radius + bead_radius
+
+// Half of the width of a berry's icicle, at its root.
+pub const icicle_radius = 2.6
 
 // From the middle of a berry to a side, or to a place between two sides.
 pub fn offset(side: F64) -> Vector { heading(pi + side * tau / F64(sides)) * ring_radius }
@@ -46,6 +52,14 @@ pub fn covered_sides(ice: [Ice], berry: Int) -> Int {
 pub fn drops_on(ice: [Ice], berry: Int) -> Int {
   ice.count(piece => piece.seat is :berry(on, _) and on == berry)
 }
+
+// The drops that freeze on a berry once it's sealed hang from its shell, as an icicle.
+pub fn icicle_length(ice: [Ice], berry: Int) -> F64 {
+  7.0 * F64(max(drops_on(ice, berry) - sides, 0)).sqrt()
+}
+
+// From the middle of a sealed berry to a point that's `depth` below the bottom of its shell.
+pub fn below_shell(depth: F64) -> Vector { xy(0.0, shell_radius + depth) }
 
 // A berry counts only when ice goes all the way round it.
 pub fn is_sealed(ice: [Ice], berry: Int) -> Bool {

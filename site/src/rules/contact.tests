@@ -12,18 +12,18 @@ test "an icicle is in the way from its root to its tip, and no further" {
   course = iced(grown, pile(limb, 8, 8))
   tip = course.peg(limb, 8).icicle_tip()
   beside = tip + xy(-3.0, -F64(each(1, 20, 45)))
-  expect find(Course(grown), grown, beside, rightward) is none
-  expect find(course, grown, beside, rightward)
+  expect find(Course(grown), grown, [], beside, rightward) is none
+  expect find(course, grown, [], beside, rightward)
     is some(Contact { surface: :icicle(samples.limb, 8, _), is_icy: true, .. })
-  expect find(course, grown, beside, -rightward) is none
-  expect find(course, grown, tip + xy(-1.0, 4.0), rightward) is none
+  expect find(course, grown, [], beside, -rightward) is none
+  expect find(course, grown, [], tip + xy(-1.0, 4.0), rightward) is none
 }
 
 test "glaze is struck further out than the bare bark was" {
   grown = signpost()
   beside_post = xy(372.0, tree.ground_level - 9.0 * 12.0)
-  expect find(Course(grown), grown, beside_post, rightward) is none
-  expect find(iced(grown, pile(0, 9, 8)), grown, beside_post, rightward)
+  expect find(Course(grown), grown, [], beside_post, rightward) is none
+  expect find(iced(grown, pile(0, 9, 8)), grown, [], beside_post, rightward)
     is some(Contact { surface: :bark(0, _), is_icy: true, .. })
 }
 
@@ -31,8 +31,8 @@ test "nothing is left to strike where a snapped limb, its twig and its berry wer
   grown = signpost(limb_limit: 3)
   (whole, broken) = (Course(grown), iced(grown, pile(limb, 8, 4)))
   middle = each(whole.peg(limb, 12).at, whole.peg(twig, 5).at, whole.berry_center(grown, 0))
-  expect find(whole, grown, middle - xy(0.0, 3.0), downward) is not none
-  expect find(broken, grown, middle - xy(0.0, 3.0), downward) is none
+  expect find(whole, grown, [], middle - xy(0.0, 3.0), downward) is not none
+  expect find(broken, grown, [], middle - xy(0.0, 3.0), downward) is none
 }
 
 test "a drop that grazes the icy tip of a level limb strikes it" {
@@ -40,7 +40,7 @@ test "a drop that grazes the icy tip of a level limb strikes it" {
   course = iced(grown, pile(limb, 20, 1))
   tip = course.peg(limb, 20)
   at = tip.at + xy(tip.outer_radius() + drop_radius - 0.1, 0.0)
-  expect find(course, grown, at, -rightward)?.surface == :bark(limb, 20.0)
+  expect find(course, grown, [], at, -rightward)?.surface == :bark(limb, 20.0)
 }
 
 // A slow model of the course: each solid thing is a rod with round ends, which may taper.
@@ -138,7 +138,7 @@ test "the quick search finds what a look at all of the wood, berries and ice doe
     rod = targets[rng.below(targets.size)]
     at = rod.from.toward(rod.to, rng.float()) + heading(rng.float() * 6.3) * (rng.float() * 14.0)
     velocity = heading(rng.float() * 6.3) * 200.0
-    found = find(course, grown, at, velocity)?.overlap else 0.0
+    found = find(course, grown, ice, at, velocity)?.overlap else 0.0
     expect found.is_near(deepest_overlap(rods, at, velocity), 1e-9)
   }
 }

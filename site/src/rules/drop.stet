@@ -40,6 +40,7 @@ pub type Motion =
   | on_icicle(branch: Size, knot: Int, depth: F64)
   | on_stalk(berry: Int, depth: F64)
   | on_berry(berry: Int, side: F64)
+  | under_berry(berry: Int, depth: F64)
 
 pub data Drop { at: Vector, motion: Motion, warmth: F64 }
 
@@ -71,6 +72,7 @@ pub fn Drop.advance(edit self, world: World) -> Step {
     :on_icicle(branch, knot, depth) => @slide_down_icicle(world, branch, knot, depth)
     :on_stalk(berry, depth) => @slide_down_stalk(world, berry, depth)
     :on_berry(berry, side) => @creep(world, berry, side)
+    :under_berry(berry, depth) => @slide_off_berry(world, berry, depth)
   }
 }
 
@@ -79,7 +81,8 @@ pub fn Drop.support(self, grown: Tree) -> Size? {
   match @motion {
     :flying(_) => none
     :running(branch, _, _) | :on_icicle(branch, _, _) => branch
-    :on_stalk(berry, _) | :on_berry(berry, _) => grown.berries[berry].branch
+    :on_stalk(berry, _) | :on_berry(berry, _) | :under_berry(berry, _) =>
+      grown.berries[berry].branch
   }
 }
 
@@ -90,7 +93,7 @@ fn Drop.fly(edit self, world: World, last_velocity: Vector) -> Step {
   @warmth -= air_chill * tick_seconds
   if @at.y >= tree.ground_level { return :landed }
 
-  touch = contact.find(world.course, world.tree, @at, velocity) else return :moved
+  touch = contact.find(world.course, world.tree, world.ice, @at, velocity) else return :moved
   if touch.surface is :bark(branch, along) and thirsty_stalk(world, branch, along) is some(berry) {
     @motion = :on_stalk(berry, 0.0)
     return :moved
@@ -105,7 +108,7 @@ fn Drop.fly(edit self, world: World, last_velocity: Vector) -> Step {
     return :bounced
   }
 
-  @motion = cling(world, touch, velocity)
+  @motion = cling(world, touch, @at, velocity)
   :moved
 }
 
@@ -127,14 +130,16 @@ fn grip(world: World, touch: Contact) -> F64 {
   }
 }
 
-fn cling(world: World, touch: Contact, velocity: Vector) -> Motion {
+fn cling(world: World, touch: Contact, at: Vector, velocity: Vector) -> Motion {
   match touch.surface {
     :bark(branch, along) => {
       outward = heading(world.course.peg(branch, along.to_int_clamped()).angle)
       :running(branch, along, velocity.along(outward) * 0.5)
     }
     :icicle(branch, knot, depth) => :on_icicle(branch, knot, depth)
-    :berry(berry) => :on_berry(berry, coat.side_facing(touch.normal))
+    :berry(berry) =>
+      :on_berry(berry, coat.side_facing(at - world.course.berry_center(world.tree, berry)))
+    :berry_icicle(berry, depth) => :under_berry(berry, depth)
   }
 }
 
@@ -242,8 +247,8 @@ fn Drop.slide_down_stalk(edit self, world: World, berry: Int, from: F64) -> Step
   :moved
 }
 
-// A drop creeps round to the nearest bare side and freezes there. If there's none, it drips from
-// underneath, or adds to the berry's own icicle if it's too cold for that.
+// A drop creeps round to the nearest bare side and freezes there. If there's none, it goes
+// underneath.
 fn Drop.creep(edit self, world: World, berry: Int, from: F64) -> Step {
   center = world.course.berry_center(world.tree, berry)
   here = from.round().to_int_clamped().floor_mod(coat.sides)
@@ -258,11 +263,27 @@ fn Drop.creep(edit self, world: World, berry: Int, from: F64) -> Step {
     side = from + stride * gap.sign()
     @at = center + coat.offset(side)
     @motion = :on_berry(berry, side)
-  } else if bare_side is not none or @warmth <= 0.0 {
+  } else if bare_side is not none {
     return :froze(Ice { branch: world.tree.berries[berry].branch, seat: :berry(berry, goal) })
   } else {
-    @drip(center + coat.offset(0.0), xy(0.0, 20.0))
+    @motion = :under_berry(berry, 0.0)
   }
 
+  :moved
+}
+
+// A drop drips from the lowest ice on a sealed berry, or adds to it if it's too cold for that.
+fn Drop.slide_off_berry(edit self, world: World, berry: Int, from: F64) -> Step {
+  length = coat.icicle_length(world.ice, berry)
+  depth = min(from + icicle_speed * tick_seconds, length)
+  @at = world.course.berry_center(world.tree, berry) + coat.below_shell(depth)
+  @motion = :under_berry(berry, depth)
+  @warmth -= icicle_chill * tick_seconds
+  if depth < length { return :moved }
+  if @warmth <= 0.0 {
+    return :froze(Ice { branch: world.tree.berries[berry].branch, seat: :berry(berry, 0) })
+  }
+
+  @drip(copy @at, xy(0.0, 20.0))
   :moved
 }

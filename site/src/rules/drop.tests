@@ -72,6 +72,12 @@ test "so is the icicle under a sealed berry" {
     == :froze(Ice { branch: limb, seat: :berry(0, 0) })
 }
 
+test "a warm drop drips clear of a sealed berry, however long its icicle is" {
+  ice = full_coat() + on_limb(List.filled(each(0, 1, 9), :berry(0, 0)))
+  journey = follow(577.0, 402.0, 3.0, ice: ice)
+  expect journey.end == :landed and journey.at.x.is_near(565.0, 0.1)
+}
+
 test "an icicle leads a warm drop off the limb before it gets to the berry" {
   journey = follow(510.0, 365.0, 5.0, ice: on_limb(List.filled(3, :bark(14))))
   expect journey.end == :landed and journey.at.x.is_near(541.9, 3.0)
@@ -113,6 +119,7 @@ test "a drop falls when its branch snaps, whatever it was holding on to" {
     :on_icicle(limb, 8, 0.5),
     :on_stalk(0, 1.0),
     :on_berry(0, 3.0),
+    :under_berry(0, 0.0),
   )
 
   var drop = Drop { at: xy(565.0, 380.0), motion, warmth: 0.0 }, step = Step.moved
