@@ -47,6 +47,20 @@ test "each character of each tag is painted, and is 10 pixels high even on a pho
   }
 }
 
+test "on the smallest phone, Limits puts none of the elder's tags under the controls" {
+  set_time_limit(120s)
+  tab = open_game()
+  tab.resize(320, 568)
+  tab.click("Trees")
+  tab.click(css(".trees b", text: "Old red elder"))
+  tab.click("Limits")
+  wait(500ms)
+  box = tab.bounding_box(stage)
+  for x in 60..260 by 8 {
+    expect tab.color_at(css("#scene"), F64(x), box.y + box.height + 22.0).a < 150
+  }
+}
+
 test "a tag that has left its branch is tied to a dot on it" {
   set_time_limit(120s)
   viewer = open_at(380, 800)
