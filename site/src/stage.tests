@@ -5,6 +5,7 @@ import ./driving { open_game, stage }
 import ./rules/aim { Aim }
 import ./rules/night { Night }
 import ./rules/orchard { Kind }
+import ./tag_layout { Phone }
 
 with test_tabs
 
@@ -58,6 +59,27 @@ test "on the smallest phone, Limits puts none of the elder's tags under the cont
   box = tab.bounding_box(stage)
   for x in 60..260 by 8 {
     expect tab.color_at(css("#scene"), F64(x), box.y + box.height + 22.0).a < 150
+  }
+}
+
+test "on a phone, the scene keeps the size that its tags are tested at, whatever the score says" {
+  set_time_limit(180s)
+  phone = each(Phone.all)
+  Viewer { tab, lens } = open_at(phone.width, phone.height)
+  expect smallest_lettering / lens.scale <= phone.lettering
+  first = tab.bounding_box(stage)
+  for kind in Kind.all {
+    tab.click("Trees")
+    tab.click(css(".trees b", text: kind.title))
+    tab.focus(stage)
+    for _ in 0..12 {
+      expect tab.bounding_box(stage) == first
+      tab.press("space")
+      wait(500ms)
+    }
+
+    expect not tab.overflows_horizontally(css(".score"))
+    expect not tab.bounding_box(css(".title")).overlaps(tab.bounding_box(css(".berries")))
   }
 }
 

@@ -2,8 +2,15 @@ import ./rules/aim { Aim }
 import ./rules/orchard { Kind }
 import ./rules/strain
 
-// These are the letterings of a desktop, and of phones that are 390, 360 and 320 pixels wide.
-fn each_lettering() -> F64 { each(11.0, 19.5, 23.1, 31.0) }
+// stage.tests checks that the page never needs larger lettering than this on each phone.
+pub table Phone | width: Int | height: Int | lettering: F64 {
+  large | 390 | 844 | 19.5
+  small | 360 | 640 | 23.1
+  smallest | 320 | 568 | 31.0
+}
+
+// The first is a desktop's.
+fn each_lettering() -> F64 { each([11.0] + Phone.all.map(phone => phone.lettering)) }
 
 // A tree part of the way through a night, with rain scattered all over it.
 fn showered(kind: Kind, bursts: Int) -> Night {
