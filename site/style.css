@@ -238,6 +238,22 @@ dialog.help { width: min(620px, 100vw - 24px); max-width: none; }
   nav button { font-size: 0.68rem; }
 }
 
+/* Nothing in a phone's score wraps, since each line more would shrink the tree and crowd its tags. */
+@media (max-aspect-ratio: 1/1) and (max-width: 480px) {
+  .score {
+    grid-template: "title title berries" "strain drops drops" / 1fr auto auto;
+    column-gap: 10px;
+    white-space: nowrap;
+  }
+  .title { grid-area: title; }
+  .title h2 { font-size: 1.05rem; }
+  .berries { grid-area: berries; }
+  .berries svg { width: 20px; height: 20px; }
+  .strain { grid-area: strain; gap: 3px; }
+  .strain p { flex-direction: column; gap: 0; height: 2.4em; line-height: 1.2; }
+  .drops { grid-area: drops; }
+}
+
 @media (prefers-reduced-motion: reduce) {
   .bar div, .berries .coat { transition: none; }
 }
