@@ -156,7 +156,8 @@ pub fn Night.tick(edit self) -> List<Happening> {
   // Only a snap takes ice off the tree, and a snap is never forgotten.
   claim @burden.snapped.size >= old @burden.snapped.size
   claim if @burden.snapped.is_empty() {
-    every piece in old @burden.ice { @burden.ice.has(piece) }
+    @burden.ice.size >= old @burden.ice.size
+      and every index, piece in old @burden.ice { @burden.ice[index] == piece }
   }
 
   // Once a night is won or lost, it stays so.
