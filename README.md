@@ -26,6 +26,15 @@ Once the last berry is sealed, the cloud gives no more rain. Par earns three sta
 as many bursts again earns two. The browser keeps your best scores, but a reload loses a tree that's
 half done.
 
+## Open questions
+
+- Should a warning count the drops that are still falling? It doesn't, so four bursts a second apart
+  can snap a twig with no warning before the last. Counting them all would turn nearly every twig
+  red after each burst.
+- Should a half-done tree outlast a reload, or sunrise on another tree? Now it's lost.
+- Should the page ignore a click just after a dialog closes? Now a double click on a tree in the
+  picker also releases a burst on it, which Undo takes back.
+
 ## The rules, and how they're checked
 
 The proofs are about the rules' own functions, and say nothing of a call that panics. That the page
@@ -51,14 +60,16 @@ calls them, keeps time and shows their answers is only tested, except where this
   only when a drop would take it past its limit, and it's never left holding more. If one drop is
   too much for several branches, the one furthest out snaps. A snap takes no other branch's ice.
 - Proved: each tag's text is its branch's load and limit, and only a load of 0 is ever left out.
-  Until sunrise, every standing branch that one more burst could snap has a tag. With Limits on,
-  every standing branch has. The riskiest branch is the loaded one that has the least room left.
+  Until sunrise, every standing branch with room for fewer than ten more drops has a tag. With
+  Limits on, every standing branch has. The riskiest branch is the loaded one with the least room.
+- Drops that are still falling count toward no load. So bursts in quick succession can snap a branch
+  that had no tag or warning when the last of them was released.
 - Proved: no two tags overlap at all, at any size of lettering, and each one is handed to the
   function that paints a tag. What that paints is only tested, by its color and by finding ink at
   each character. No test reads the digits off the canvas.
-- Only tested, on phones down to 320 by 568: the tags are all inside the scene and clear of the
+- Only tested, in windows down to 320 by 568: the tags are all inside the scene and clear of the
   berries, and each is on its branch or tied to it. On the smallest, Limits makes some long lines.
-  In a much smaller window it can push tags out of sight, though warnings get their places first.
+  In a smaller window it can push tags out of sight, though warnings get their places first.
   Which twig is being aimed at is only tested too.
 
 **A berry counts when ice fully surrounds it.**

@@ -22,7 +22,7 @@ pub fn Aids.new(night: Night, aim: Aim, shows_all: Bool, lettering: F64) -> Aids
     tag.gauge.is_true_of(tree) and tree.is_standing(tag.gauge.branch) and tag.spells_its_gauge()
   }
 
-  // Until sunrise, a branch that one more burst could snap is never left without its tag.
+  // Until sunrise, a branch that has no room for a whole burst is never left without its tag.
   claim every branch in 0..tree.limbs.size {
     if night.outcome() != :won
         and tree.is_standing(branch)

@@ -4,9 +4,9 @@ import ./rules/strain
 
 // stage.tests checks that the page never needs larger lettering than this on each phone.
 pub table Phone | width: Int | height: Int | lettering: F64 {
-  large | 390 | 844 | 19.5
-  small | 360 | 640 | 23.1
-  smallest | 320 | 568 | 31.0
+  large         | 390        | 844         | 19.5
+  small         | 360        | 640         | 23.1
+  smallest      | 320        | 568         | 31.0
 }
 
 // The first is a desktop's.

@@ -11,7 +11,8 @@ pub spec fn Gauge.is_true_of(self, tree: Burden) -> Bool {
   @branch < tree.limbs.size and @load == tree.loads[@branch] and @limit == tree.limbs[@branch].limit
 }
 
-// A branch is critical when one more burst could snap it.
+// A branch is critical when it has no room for a whole burst. Drops that are still falling aren't
+// counted, so quick bursts can snap one that wasn't critical when they were released.
 pub fn Gauge.level(self) -> Level {
   claim (result == :critical) == (@limit - @load < burst_size)
 
@@ -30,7 +31,7 @@ pub fn shown(tree: Burden, aimed: Size?, shows_all: Bool) -> List<Gauge> {
   // The figures that are shown are the ones that decide a snap.
   claim every it in result { it.is_true_of(tree) and tree.is_standing(it.branch) }
 
-  // A branch that one more burst could snap is never left without its gauge.
+  // A branch that has no room for a whole burst is never left without its gauge.
   claim every branch in 0..tree.limbs.size {
     if tree.is_standing(branch) and tree.loads[branch] + burst_size > tree.limbs[branch].limit {
       any it in result { it.branch == branch }
