@@ -86,6 +86,7 @@ pub fn Game.start(edit self, kind: Kind) {
 
 pub fn Game.start_over(edit self) {
   claim @kind == old @kind and @night.bursts == 0
+  claim if old @night.bursts > 0 { @can_undo() == ((old @night).outcome() != :won) }
 
   @start(@kind)
 }
