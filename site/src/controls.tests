@@ -98,3 +98,17 @@ test "no command costs an unfinished tree, even if it's used twice" {
     }
   }
 }
+
+test "a double click in a dialog doesn't rain on the tree behind it" {
+  tab = open_game()
+  tab.click("Trees")
+  tab.double_click(css(".trees b", text: "Rowan"))
+  expect score(tab)[..2] == ["Rowan", "0 bursts · par 8"] and drops(tab) == [0, 0, 0]
+  wait(1s)
+  tab.click("Help")
+  tab.double_click("Close")
+  expect score(tab)[1] == "0 bursts · par 8" and not tab.is_visible(role(:dialog))
+  wait(1s)
+  click_at(tab, 300.0)
+  expect score(tab)[1] == "1 burst · par 8"
+}
