@@ -112,3 +112,59 @@ test "a double click in a dialog doesn't rain on the tree behind it" {
   click_at(tab, 300.0)
   expect score(tab)[1] == "1 burst · par 8"
 }
+
+type Exit = close_button | escape | outside | same_tree | other_tree
+
+fn open_and_leave(tab: BrowserTab, dialog: Popup, exit: Exit) {
+  tab.click(if dialog == :picker { "Trees" } else { "Help" })
+  match exit {
+    :close_button => tab.click("Close")
+    :escape => tab.press("escape")
+    :outside => {
+      tab.point_at(role(:dialog), -20.0, 100.0)
+      tab.pointer_down()
+      tab.pointer_up()
+    }
+    :same_tree => tab.click(css(".trees [aria-current=true]"))
+    :other_tree => tab.click(css(".trees [aria-current=true] + button"))
+  }
+
+  expect not tab.is_visible(role(:dialog))
+}
+
+// It's held for long enough that only the time of the press can matter.
+fn press_and_hold(tab: BrowserTab, is_finger: Bool) {
+  if is_finger {
+    tab.finger_down(stage, 28.0, 400.0)
+  } else {
+    tab.point_at(stage, 28.0, 400.0)
+    tab.pointer_down()
+  }
+
+  wait(600ms)
+  if is_finger { tab.finger_up() } else { tab.pointer_up() }
+}
+
+test "however a dialog closes, a press on the tree rains just if it's half a second later" {
+  set_time_limit(180s)
+  dialog = each(Popup.all)
+  is_finger = each(false, true)
+  tab = open_game()
+  for exit in Exit.all.filter(it => dialog == :picker or it is not :same_tree | :other_tree) {
+    for (delay, released) in [(0ms, 0), (480ms, 0), (520ms, 10)] {
+      open_and_leave(tab, dialog, exit)
+      before = drops(tab).sum()
+      wait(delay)
+      press_and_hold(tab, is_finger)
+      expect drops(tab).sum() == before + released
+    }
+  }
+}
+
+test "Space rains as soon as a dialog has closed" {
+  tab = open_game()
+  tab.press("?")
+  tab.press("escape")
+  tab.press("space")
+  expect drops(tab) == [10, 0, 0]
+}
