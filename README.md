@@ -13,6 +13,8 @@ It's written in Stet, whose pages are experimental. It has only been tried in Ch
 
 Click or tap to release ten drops. To slant them, hold and drag sideways first. On a keyboard, the
 arrows move the cloud, Shift and an arrow slant it, and Space releases. Help lists the other keys.
+For half a second after a dialog closes, a press on the tree releases nothing, since it may be the
+rest of a double click.
 
 Drops bounce, cling, run downhill and freeze. Under level wood they build icicles, and one of three
 drops or more leads later water off its twig. Ice bends its branch, and all that grows from it.
@@ -32,8 +34,6 @@ half done.
   can snap a twig with no warning before the last. Counting them all would turn nearly every twig
   red after each burst.
 - Should a half-done tree outlast a reload, or sunrise on another tree? Now it's lost.
-- Should the page ignore a click just after a dialog closes? Now a double click on a tree in the
-  picker also releases a burst on it, which Undo takes back.
 
 ## The rules, and how they're checked
 

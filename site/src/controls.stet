@@ -1,4 +1,5 @@
 // The buttons and the keys, which run the same commands.
+import browser
 import icons { Icon }
 import widgets/shortcuts { Command }
 import ./play
@@ -38,7 +39,11 @@ pub const commands: List<Command<Action>> = [
 const stride = 8
 const slant_stride = 2
 
+// The second click of a double click comes within this many milliseconds of the first.
+const double_click_time = 500.0
+
 pub var popup: Popup? = none
+var popup_closed_at: F64? = none
 var listener = shortcuts.Listener()
 
 fn open(dialog: Popup) {
@@ -46,7 +51,15 @@ fn open(dialog: Popup) {
   @popup = dialog
 }
 
-pub fn close_popup() { @popup = none }
+pub fn close_popup() {
+  @popup = none
+  @popup_closed_at = window.performance.now()
+}
+
+// This goes by when the press was made, since a busy page may not hear of it until much later.
+pub fn was_meant_for_popup(press: PointerEvent) -> Bool {
+  @popup_closed_at is some(closed_at) and press.time_stamp < closed_at + double_click_time
+}
 
 pub fn run(action: Action) {
   match action {

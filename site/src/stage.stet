@@ -33,7 +33,11 @@ pub view Stage() {
       controls.press(event)
     }
     on.mount={await animate(element)}
-    on.pointerdown={if event.button == 0 { play.grab(event.id, in_scene(event)) }}
+    on.pointerdown={
+      if event.button == 0 and not controls.was_meant_for_popup(event) {
+        play.grab(event.id, in_scene(event))
+      }
+    }
     on.pointermove={play.point(event.id, in_scene(event))}
     on.pointerup={play.let_go(event.id)}
     on.pointercancel={play.drop_grip()}
