@@ -28,15 +28,18 @@ pub fn let_freeze(tab: BrowserTab) {
   while drops(tab)[0] > 0 { wait(1s) }
 }
 
-pub const crabapple_solution = [452.0, 117.0, 550.0, 557.0, 552.0]
-
-pub fn glaze_crabapple(tab: BrowserTab) {
-  for x in crabapple_solution {
+// Each burst freezes, and the tree comes to rest, before the next.
+pub fn rain_at(tab: BrowserTab, xs: [F64]) {
+  for x in xs {
     click_at(tab, x)
     let_freeze(tab)
     wait(2s)
   }
 }
+
+pub const crabapple_solution = [452.0, 117.0, 550.0, 557.0, 552.0]
+
+pub fn glaze_crabapple(tab: BrowserTab) { rain_at(tab, crabapple_solution) }
 
 pub fn painted_at(tab: BrowserTab, at: Vector) -> TestColor {
   tab.color_at(css("#scene"), 300.0 + at.x, at.y)

@@ -1,5 +1,5 @@
 import test_tabs { BrowserTab, TestColor, css, wait }
-import ./driving { click_at, drops, let_freeze, open_game, painted_at, stage }
+import ./driving { click_at, drops, let_freeze, open_game, painted_at, rain_at, stage }
 import ./rules/aim { Aim }
 import ./rules/burden
 import ./rules/coat
@@ -94,6 +94,14 @@ test "a branch that one more burst could snap turns red, and the warning gives i
   expect (color.r, color.g, color.b) == (0xff, 0x7a, 0x59)
   vein = painted_at(tab, night.course.peg(limb, 1).at)
   expect vein.r > vein.b + 40
+}
+
+test "after a snap, the score names what snapped and its limit, with a full red bar" {
+  set_time_limit(120s)
+  tab = open_game()
+  rain_at(tab, List.filled(7, 250.0))
+  expect tab.texts(css(".strain p > *")) == ["Snapped limb", "limit 35 drops"]
+  expect tab.bounding_box(css(".strain.critical .bar div")) == tab.bounding_box(css(".bar"))
 }
 
 test "Limits tags every branch, until it's pressed again" {
