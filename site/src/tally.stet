@@ -44,10 +44,10 @@ view Berries() {
 
 // The branch that's nearest to snapping.
 view Strain() {
-  live tightest = strain.tightest(play.night.burden)
+  live headline = strain.headline(play.night.burden)
 
-  <div class="strain {@tightest?.level().name else "easy"}">
-    if @tightest is some(gauge) {
+  <div class="strain {@headline?.level().name else "easy"}">
+    if @headline is some(gauge) {
       <p>
         <span>"Riskiest {play.night.tree.branches[gauge.branch].noun()}"</span>
         <b>"{gauge.load} of {gauge.limit}"<span class="unit">" drops"</span></b>

@@ -69,3 +69,19 @@ pub fn tightest(tree: Burden) -> Gauge? {
   gauges = List.filled_by(tree.limbs.size, branch => gauge(tree, branch))
   gauges.filter(it => it.load > 0).min_by(it => it.limit - it.load)
 }
+
+// The gauge that the score shows.
+pub fn headline(tree: Burden) -> Gauge? {
+  claim if tree.snapped.is_empty() { result == tightest(tree) }
+
+  // A broken tree never looks safe. The first branch to snap is shown full, as it was just before.
+  claim if tree.snapped.first() is some(broken) {
+    result is some(it)
+      and it.branch == broken
+      and it.limit == tree.limbs[broken].limit
+      and it.load == it.limit
+      and it.level() == :critical
+  }
+
+  tightest(tree)
+}
