@@ -62,6 +62,7 @@ calls them, keeps time and shows their answers is only tested, except where this
 - Proved: each tag's text is its branch's load and limit, and only a load of 0 is ever left out.
   Until sunrise, every standing branch with room for fewer than ten more drops has a tag. With
   Limits on, every standing branch has. The riskiest branch is the loaded one with the least room.
+  After a snap, the score's gauge is instead the first branch that snapped, full to its limit.
 - Drops that are still falling count toward no load. So bursts in quick succession can snap a branch
   that had no tag or warning when the last of them was released.
 - Proved: no two tags overlap at all, at any size of lettering, and each one is handed to the

@@ -42,15 +42,22 @@ view Berries() {
   </div>
 }
 
-// The branch that's nearest to snapping.
+// The branch that has snapped, or else the one that's nearest to it.
 view Strain() {
   live headline = strain.headline(play.night.burden)
 
   <div class="strain {@headline?.level().name else "easy"}">
     if @headline is some(gauge) {
+      noun = play.night.tree.branches[gauge.branch].noun()
+      (label, figures) = if play.outcome == :lost {
+        ("Snapped {noun}", "limit {gauge.limit}")
+      } else {
+        ("Riskiest {noun}", "{gauge.load} of {gauge.limit}")
+      }
+
       <p>
-        <span>"Riskiest {play.night.tree.branches[gauge.branch].noun()}"</span>
-        <b>"{gauge.load} of {gauge.limit}"<span class="unit">" drops"</span></b>
+        <span>{label}</span>
+        <b>{figures}<span class="unit">" drops"</span></b>
       </p>
       <div class="bar"><div style.width="{gauge.load * 100 / gauge.limit}%"></div></div>
     } else {

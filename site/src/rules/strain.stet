@@ -83,5 +83,7 @@ pub fn headline(tree: Burden) -> Gauge? {
       and it.level() == :critical
   }
 
-  tightest(tree)
+  broken = tree.snapped.first() else return tightest(tree)
+  limit = tree.limbs[broken].limit
+  Gauge { branch: broken, load: limit, limit }
 }
