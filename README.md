@@ -4,7 +4,7 @@ A bare tree stands in air just below freezing. Drop rain through its twigs, seal
 ice without snapping a branch, and the sun comes up. There are six trees, each with a par.
 
     stet run --watch    # serves it at http://127.0.0.1:8080
-    stet test           # most page tests need Chromium
+    stet test           # most page tests need Chromium, and two need DejaVu Sans as the system's font
     stet release        # writes the site to site/dist
 
 It's written in Stet, whose pages are experimental. It has only been tried in Chromium.
@@ -66,8 +66,8 @@ calls them, keeps time and shows their answers is only tested, except where this
 - Drops that are still falling count toward no load. So bursts in quick succession can snap a branch
   that had no tag or warning when the last of them was released.
 - Proved: no two tags overlap at all, at any size of lettering, and each one is handed to the
-  function that paints a tag. What that paints is only tested, by its color and by finding ink at
-  each character. No test reads the digits off the canvas.
+  function that paints a tag. What that paints is only tested: tests read the figures back from
+  the canvas's pixels, for each digit and each color of tag, and compare them with the tree's.
 - Only tested, in windows down to 320 by 568: the tags are all inside the scene and clear of the
   berries, and each is on its branch or tied to it. On the smallest, Limits makes some long lines.
   In a smaller window it can push tags out of sight, though warnings get their places first.

@@ -2,6 +2,7 @@
 import test_tabs { BrowserTab, TestColor, css, wait }
 import ./aids { Aids }
 import ./driving { open_game, stage }
+import ./reading { read_tag }
 import ./rules/aim { Aim }
 import ./rules/night { Night }
 import ./rules/orchard { Kind }
@@ -46,6 +47,16 @@ test "each character of each tag is painted, and is 10 pixels high even on a pho
       expect viewer.has_ink_at(tag.area.center() + xy(across, 0.0), lettering)
     }
   }
+}
+
+test "on the bare crabapple, the tags read as load and then limit, and the trunk's is 0/271" {
+  set_time_limit(120s)
+  tab = open_game()
+  tab.resize(1060, 740, pixel_ratio: reading.pixel_ratio)
+  wait(500ms)
+  tags = Aids(Night(Kind.crabapple.grow()), Aim {}, false, 11.0).tags
+  from_the_ground_up = tags.sorted_by(tag => tag.gauge.branch)
+  expect from_the_ground_up.map(tag => read_tag(tab, tag.area)) == ["0/271", "0/44", "0/21", "0/17"]
 }
 
 test "on the smallest phone, Limits puts none of the elder's tags under the controls" {

@@ -1,5 +1,7 @@
 import test_tabs { BrowserTab, TestColor, css, wait }
+import ./aids { Aids }
 import ./driving { click_at, drops, let_freeze, open_game, painted_at, rain_at, stage }
+import ./reading { read_tag }
 import ./rules/aim { Aim }
 import ./rules/burden
 import ./rules/coat
@@ -94,6 +96,33 @@ test "a branch that one more burst could snap turns red, and the warning gives i
   expect (color.r, color.g, color.b) == (0xff, 0x7a, 0x59)
   vein = painted_at(tab, night.course.peg(limb, 1).at)
   expect vein.r > vein.b + 40
+}
+
+test "tags of each color, and those of bare branches, read as the figures that decide a snap" {
+  set_time_limit(180s)
+  tab = open_game()
+  xs: List<aim.CloudX> = [250, 250, 250, 250, 250, 250, 600, 600, 560]
+  rain_at(tab, xs.map(x => F64(x)))
+  tab.click("Limits")
+  tab.point_at(stage, 28.0, 400.0)
+  tab.resize(1060, 740, pixel_ratio: reading.pixel_ratio)
+  wait(500ms)
+  night = replay(xs)
+  tags = Aids(night, Aim { x: 28 }, true, 11.0).tags
+    .filter(it => it.gauge.load > 0 or it.gauge.branch < 12)
+  var seen = ""
+  for tag in tags {
+    branch = tag.gauge.branch
+    load = night.burden.ice.count(piece => burden.carries(night.burden.limbs, branch, piece.branch))
+    limit = night.tree.branches[branch].limit
+    text = read_tag(tab, tag.area)
+    expect text == (if load == 0 { "{limit}" } else { "{load}/{limit}" })
+    seen.add(text)
+  }
+
+  expect "0123456789/".bytes.all(character => seen.bytes.has(character))
+  expect strain.Level.all.all(level => tags.any(tag => tag.gauge.level() == level))
+  expect tags.any(tag => tag.gauge.load == 0)
 }
 
 test "after a snap, the score names what snapped and its limit, with a full red bar" {
