@@ -92,7 +92,8 @@ It's also proved that the stars follow par as above, and that adding a score nev
 makes one worse, or changes another tree's. That a score is saved only at sunrise is only tested.
 
 So are the controls, the main figures and shapes that the page shows, and that each tree can be
-glazed under par. The sunrise's beams, the glints and the robin have only been looked at. Nobody has
+glazed under par. Of the glaze's look, tests read only that it's blue on thick wood and thins to
+bark at its ends. The sunrise's beams, the glints and the robin have only been looked at. Nobody has
 listened to the sound.
 
 ## The code

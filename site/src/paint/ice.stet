@@ -3,8 +3,9 @@ import browser
 import ../rules/course { Bough, Course, Peg }
 import ../rules/night { Night }
 import ../rules/tree { ground_level }
-import ../rules/vector { Vector, heading, mix, xy }
+import ../rules/vector { Vector, mix, xy }
 import ./brush { Pen, Rib, scatter }
+import ./film
 import ./light { Light }
 import ./wood
 
@@ -22,14 +23,9 @@ pub fn paint_behind(pen: Pen, night: Night, light: Light) {
 
 pub fn paint_in_front(pen: Pen, night: Night, light: Light) {
   puddles(pen, night.ground, light)
-  add_sleeves(pen, night.course)
-  brush.fill(pen, light.css(:ice, opacity: mix(0.16, 0.07, light.dawn)))
+  film.paint(pen, sleeves(night.course), light)
 
   pen.begin_path()
-  for run in sleeves(night.course) {
-    brush.add_line(pen, run.filter(peg => peg.glaze > 1.2).map(highlight))
-  }
-
   for peg in icicles(night.course) {
     shoulder = peg.at + xy(-peg.icicle_radius() * 0.4, peg.outer_radius())
     brush.add_line(pen, [shoulder, peg.at.toward(peg.icicle_tip(), 0.8)])
@@ -71,13 +67,6 @@ fn glazed_runs(pegs: [Peg]) -> List<List<Peg>> {
 
   if not run.is_empty() { runs.push(run) }
   runs
-}
-
-// Light shines along the upper side of the glaze.
-fn highlight(peg: Peg) -> Vector {
-  side = heading(peg.angle).turned_right()
-  peg.at
-    - side * ((side.y - side.x * 0.5) * 3.0).clamp(-1.0, 1.0) * (peg.radius * 0.7 + peg.glaze * 0.2)
 }
 
 // An icicle has a shoulder where it meets the wood, and ripples on the way down.
