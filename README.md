@@ -23,17 +23,26 @@ A tag such as 12/20 gives a branch's load and its limit, in drops. Tags show on 
 you're aiming at and on those under strain. Limits shows them all, and then a bare branch's tag has
 just its limit. A tag with no room on its branch sits nearby, and a line ties it back.
 
-Undo takes back a burst, a snap, Start over or a change of tree, at no cost, until the sun rises.
-Once the last berry is sealed, the cloud gives no more rain. Par earns three stars, and up to half
-as many bursts again earns two. The browser keeps your best scores, but a reload loses a tree that's
-half done.
+Tags and their colors count frozen drops only. While more than ten drops are falling, the advice says
+so, unless it has a warning or an ending to give.
 
-## Open questions
+Undo takes back a burst, a snap or Start over on the tree in play, at no cost, until the sun rises.
+It goes back up to 1,000 steps on each tree. After a reload it takes back the kept night's bursts,
+as many as that, but doesn't reach past a Start over. Once the last berry is sealed, the cloud gives
+no more rain. Par earns three stars, and up to half as many bursts again earns two.
 
-- Should a warning count the drops that are still falling? It doesn't, so four bursts a second apart
-  can snap a twig with no warning before the last. Counting them all would turn nearly every twig
-  red after each burst.
-- Should a half-done tree outlast a reload, or sunrise on another tree? Now it's lost.
+## What the browser keeps
+
+It keeps your best scores, and each tree's unfinished night.
+- Choosing a tree brings its night back, and its card in Trees says how far that is. Drops that were
+  falling are found frozen. If they snap a branch or win, you see that when you come back.
+- A reload returns to that tab's tree, and a new tab opens on the tree that was last played.
+- Sunrise ends that tree's night alone. Once you leave or reload, the tree is bare, and a reload
+  opens the first tree that has no score.
+- If storage is full, play goes on, and the nights last until the page is closed or reloaded.
+- A kept night that can't be read starts bare, and costs no score or other tree.
+- Of two tabs on one tree, the later change is kept. Each goes on showing its own night until it
+  leaves the tree or reloads.
 
 ## The rules, and how they're checked
 
