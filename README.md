@@ -73,7 +73,7 @@ calls them, keeps time and shows their answers is only tested, except where this
   Limits on, every standing branch has. The riskiest branch is the loaded one with the least room.
   After a snap, the score's gauge is instead the first branch that snapped, full to its limit.
 - Drops that are still falling count toward no load. So bursts in quick succession can snap a branch
-  that had no tag or warning when the last of them was released.
+  that had no tag or warning when the last of them was released. The advice about that is only tested.
 - Proved: no two tags overlap at all, at any size of lettering, and each one is handed to the
   function that paints a tag. What that paints is only tested: tests read the figures back from
   the canvas's pixels, for each digit and each color of tag, and compare them with the tree's.

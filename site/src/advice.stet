@@ -2,6 +2,7 @@
 import icons { Icon }
 import ./controls
 import ./play
+import ./rules/aim { burst_size }
 import ./rules/records
 import ./rules/strain
 import ./tally
@@ -25,6 +26,10 @@ fn hint() -> Text {
   if strain.tightest(night.burden) is some(gauge) and gauge.level() == :critical {
     noun = night.tree.branches[gauge.branch].noun()
     return "Careful. One more burst could snap the {noun} that's tagged {gauge.load}/{gauge.limit}."
+  }
+
+  if night.water.size > burst_size {
+    return "Let the rain freeze. The tags don't count falling drops."
   }
 
   if night.bursts == 0 { return play.kind.hint() }

@@ -1,6 +1,6 @@
 import test_tabs { BrowserTab, css, role, wait }
 import ./driving {
-  click_at, crabapple_solution, drops, glaze_crabapple, let_freeze, open_game, painted_at,
+  click_at, crabapple_solution, drops, glaze_crabapple, let_freeze, open_game, painted_at, rain_at,
 }
 import ./rules/vector { xy }
 
@@ -101,4 +101,49 @@ test "no score is saved until the last drop has frozen" {
   expect tab.stored(:local, "records") is none
   let_freeze(tab)
   expect tab.stored(:local, "records")?.contains(`"crabapple":6`) == true
+}
+
+const let_it_freeze = "Let the rain freeze. The tags don't count falling drops."
+
+fn advice(tab: BrowserTab) -> Text { tab.texts(css(".advice p")).join(" ") }
+
+test "the advice says that tags don't count falling drops, just while more than ten are" {
+  set_time_limit(120s)
+  tab = open_game()
+  tab.set_frame_rate(20)
+  click_at(tab, 250.0)
+  wait(500ms)
+  expect drops(tab)[0] == 10 and advice(tab) != let_it_freeze
+  click_at(tab, 250.0)
+  var counts = Set<Int>()
+  while drops(tab)[0] > 0 {
+    expect (advice(tab) == let_it_freeze) == (drops(tab)[0] > 10)
+    _ = counts.add(drops(tab)[0])
+    wait(50ms)
+  }
+
+  expect counts.has(11) and counts.has(10)
+  tab.click("Help")
+  expect tab.has_text(role(:dialog), "don't count falling drops")
+}
+
+test "a warning, the last berry and a snap each come before the advice about falling drops" {
+  set_time_limit(180s)
+  (earlier, last, expected) = each(
+    (List.filled(6, 250.0), 28.0, "Careful."),
+    (List.filled(6, 250.0), 250.0, "It could carry 35 drops"),
+    (crabapple_solution[..4].map(x => x), 552.0, "Every berry is sealed."),
+  )
+  tab = open_game()
+  rain_at(tab, earlier)
+  click_at(tab, last)
+
+  // These miss the tree, and keep the air full until the cloud gives no more.
+  for _ in 0..12 {
+    wait(500ms)
+    click_at(tab, 28.0)
+    if advice(tab).starts_with(expected) { break }
+  }
+
+  expect advice(tab).starts_with(expected) and drops(tab)[0] > 10
 }

@@ -33,7 +33,8 @@ pub view Help(on.close) {
       <li>
         <b>"Snap nothing. "</b>
         "A branch carries its own ice and all of its twigs'. One that's tagged 12/20 carries "
-        "12 drops, can hold 20, and snaps at 21."
+        "12 drops, can hold 20, and snaps at 21. The tags and their colors don't count falling "
+        "drops, so let the rain freeze before you trust them."
       </li>
       <li><b>"See the sunrise. "</b>"Finish in par for three stars. Undo costs nothing."</li>
     </ul>
