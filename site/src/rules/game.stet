@@ -1,7 +1,7 @@
 // The night in play, with a way back from each burst and each fresh start.
 import extra/undo
 import ./aim { Aim }
-import ./night { Happening, Night }
+import ./night { Burst, Happening, Night }
 import ./orchard { Kind }
 
 // What Undo goes back to, which may be on another tree.
@@ -14,6 +14,29 @@ pub fn Game.new(kind: Kind) -> Game {
   claim result.kind == kind and result.night.bursts == 0 and not result.can_undo()
 
   Game { kind, night: Night(kind.grow()), history: undo.History<Turn>.new() }
+}
+
+// Plays a night again from its log, and lets the last drops freeze. If the cloud refuses one of the
+// bursts, then it isn't this tree's log, and the tree is left bare.
+pub fn Game.resume(kind: Kind, log: [Burst]) -> Game {
+  claim result.kind == kind and result.night.water.is_empty()
+
+  // The night has all of the bursts, in order, or else none of them.
+  claim result.night.bursts == 0 or result.night.log.map(it => it.aim) == log.map(it => it.aim)
+  claim if result.night.bursts > 0 { result.can_undo() == (result.night.outcome() != :won) }
+
+  var game = Game(kind)
+  for burst in log {
+    for _ in 0..burst.pause {
+      if game.night.is_still() { break }
+      _ = game.tick()
+    }
+
+    if not game.release(burst.aim) { return Game(kind) }
+  }
+
+  game.night.settle()
+  game
 }
 
 fn Game.turn(self) -> Turn { Turn { kind: @kind, night: @night } }

@@ -81,6 +81,41 @@ test "Undo can bring on the sunrise, if the drops that were falling seal the las
   expect game.night.outcome() == :won and game.night.bursts == 5
 }
 
+test "a resumed night has every drop frozen where it would have been, and goes on the same" {
+  set_time_limit(120s)
+  kind = each(Kind.all)
+  var game = Game(kind)
+  for (x, ticks) in [(300, 45), (460, 170), (380, 1500), (250, 400), (520, 20)] {
+    pour(edit game, x, ticks: ticks)
+  }
+
+  var resumed = Game.resume(kind, game.night.log)
+  expect not game.night.water.is_empty()
+  for _ in 0..1500 { _ = game.tick() }
+  expect resumed.night == game.night
+  pour(edit game, 420)
+  pour(edit resumed, 420)
+  expect resumed.night == game.night
+  for bursts in reverse 0..6 {
+    game.undo()
+    resumed.undo()
+    expect resumed.night == game.night and resumed.night.bursts == bursts
+  }
+
+  expect not resumed.can_undo()
+}
+
+test "a log that couldn't have been played leaves the tree bare" {
+  (x, count, pause) = each((250, 2, 44), (250, 8, 1500))
+  game = Game.resume(:crabapple, List.filled(count, Burst { aim: Aim { x }, pause }))
+  expect game.night == Game(:crabapple).night and not game.can_undo()
+}
+
+test "the longest pause in a log takes no longer than the tree needs to come to rest" {
+  log = List.filled(2, Burst { aim: Aim {}, pause: 1 << 50 })
+  expect Game.resume(:crabapple, log).night.bursts == 2
+}
+
 // The last two are runs of bursts, which reach endings that single ones seldom would.
 type Move = rain(Aim) | short_wait | long_wait | undo | start_over | choose(Kind) | flood | solve
 type Moves = List<Move> where it.size <= 10
@@ -145,4 +180,7 @@ test "Undo agrees with a plain list of nights, and always mends a snap" (moves: 
     expect twins.game.kind == twins.kind and twins.game.night == twins.night
     expect twins.game.can_undo() == not twins.earlier.is_empty()
   }
+
+  twins.night.settle()
+  expect Game.resume(twins.kind, twins.game.night.log).night == twins.night
 }

@@ -16,6 +16,9 @@ pub const lifespan = 20 * course.ticks_a_second
 // A drop that hasn't frozen. It waits in the cloud for its first `delay` ticks.
 pub data Water { drop: Drop, delay: Int, age: Int = 0 }
 
+// A burst as it was released. `pause` counts the ticks since the one before, until all was still.
+pub data Burst { aim: Aim, pause: Size }
+
 // Something to see or hear.
 pub type Happening =
   | bounced(at: Vector)
@@ -34,7 +37,12 @@ pub type Night {
   pub readonly water: List<Water> = [],
   // How far across the scene each drop on the ground lies.
   pub readonly ground: List<F64> = [],
+  // The rain falls the same way each time, so this is all that it takes to play the night again.
+  pub readonly log: List<Burst> = [],
+  pause: Size = 0,
 }
+  // No burst is missing from the log.
+  claim @log.size == @bursts
   // Every drop that was released is counted once: as water, on the tree, or on the ground.
   claim @bursts * burst_size == @water.size + @burden.ice.size + @ground.size
   // No drop stays water for ever.
@@ -128,6 +136,7 @@ pub fn Night.release(edit self, from: Aim) -> Bool {
   claim result == (old self).can_release()
   claim if result { @bursts == old @bursts + 1 } else { identical(self, old self) }
   claim identical(@burden, old @burden) and identical(@ground, old @ground)
+  claim if result { @log == old @log + [Burst { aim: from, pause: old @pause }] }
 
   // One click too many can't spoil a night that's won, or that only waits for its last drops.
   claim if (old self).outcome() != :playing { not result }
@@ -140,12 +149,14 @@ pub fn Night.release(edit self, from: Aim) -> Bool {
   }))
 
   @bursts += 1
+  @log.push(Burst { aim: from, pause: @pause })
+  @pause = 0
   true
 }
 
 // Moves everything on by one tick.
 pub fn Night.tick(edit self) -> List<Happening> {
-  claim @bursts == old @bursts
+  claim @bursts == old @bursts and @log == old @log
 
   // No drop turns back into water, and every drop that's left is older than it was.
   claim @water.size <= old @water.size and @ground.size >= old @ground.size
@@ -162,6 +173,8 @@ pub fn Night.tick(edit self) -> List<Happening> {
 
   // Once a night is won or lost, it stays so.
   claim if (old self).outcome() != :playing { @outcome() == (old self).outcome() }
+
+  if not @is_still() { @pause += 1 }
 
   // The account doesn't balance until the loop is over, so the loop uses fields and not methods.
   var happenings = List<Happening>(), still_wet = List<Water>()
@@ -213,7 +226,7 @@ fn announce(world: World, piece: Ice, verdict: Verdict) -> Happening {
 
 // Lets every drop freeze, all at once.
 pub fn Night.settle(edit self) {
-  claim @bursts == old @bursts
+  claim @bursts == old @bursts and @log == old @log
 
   // Every drop ends frozen, on the tree or on the ground.
   claim @water.is_empty() and @burden.ice.size + @ground.size == @bursts * burst_size
