@@ -47,7 +47,7 @@ view Sunrise() {
   <p>"You glazed every berry in {bursts}, and the tree is whole."</p>
   <div class="choices">
     if play.kind.next() is some(next) {
-      <button class="primary" on.click={play.start(next)}>
+      <button class="primary" on.click={play.choose(next)}>
         "Next tree"<Icon name={icons.arrow_right}/>
       </button>
     } else {

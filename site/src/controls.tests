@@ -1,5 +1,5 @@
 import test_tabs { BrowserTab, css, role, wait }
-import ./driving { click_at, drops, let_freeze, open_game, painted_at, stage }
+import ./driving { choose, click_at, drops, let_freeze, open_game, painted_at, stage }
 import ./rules/orchard { Kind }
 import ./rules/vector { xy }
 
@@ -93,6 +93,7 @@ test "no command costs an unfinished tree, even if it's used twice" {
   for command in commands.filter(it => it.id != :undo) {
     for kinds in [[Kind.rowan, :elder], [:rowan, :crabapple], [:crabapple, :crabapple]] {
       for kind in kinds { use_command(tab, command, kind) }
+      if score(tab)[0] != before[0] { choose(tab, :crabapple) }
       if score(tab) != before { tab.press("z") }
       expect score(tab) == before
     }

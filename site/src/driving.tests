@@ -1,5 +1,6 @@
 // Plays the page as a person would.
 import test_tabs { BrowserTab, TestColor, css, open_tab, wait }
+import ./rules/orchard { Kind }
 import ./rules/vector { Vector }
 
 pub const stage = css("#stage")
@@ -17,6 +18,13 @@ pub fn click_at(tab: BrowserTab, x: F64) {
   tab.point_at(stage, x, 400.0)
   tab.pointer_down()
   tab.pointer_up()
+}
+
+// This waits until the tree takes clicks again.
+pub fn choose(tab: BrowserTab, kind: Kind) {
+  tab.click("Trees")
+  tab.click(css(".trees b", text: kind.title))
+  wait(1s)
 }
 
 // How many are falling, on the tree, and on the ground.

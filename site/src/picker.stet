@@ -23,7 +23,7 @@ pub view Picker(on.close) {
           kind={kind}
           on.choose={
             // Choosing the tree that's in play only goes back to it.
-            if kind != play.kind { play.start(kind) }
+            if kind != play.kind { play.choose(kind) }
             on.close()
           }
         />

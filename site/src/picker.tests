@@ -1,5 +1,5 @@
 import test_tabs { css, role }
-import ./driving { click_at, drops, let_freeze, open_game }
+import ./driving { choose, click_at, drops, let_freeze, open_game }
 
 with test_tabs
 
@@ -30,16 +30,18 @@ test "choosing the tree in play keeps its ice, and choosing another starts that 
   tab.click("Trees")
   expect tab.is_visible(role(:dialog))
   tab.click(css(".trees b", text: "Old red elder"))
-  expect drops(tab).sum() == 0 and tab.is_visible("0 of 6 sealed") and tab.is_enabled("Undo")
+  expect drops(tab).sum() == 0 and tab.is_visible("0 of 6 sealed") and tab.is_disabled("Undo")
 }
 
-test "Undo brings back a tree that was left half done for another" {
+test "Trees brings back a tree that was left half done for another, and Undo doesn't" {
   tab = open_game()
   click_at(tab, 128.0)
   let_freeze(tab)
   tab.click("Trees")
   tab.click(css(".trees b", text: "Rowan"))
   tab.press("z")
+  expect tab.texts(css(".score h2")) == ["Rowan"]
+  choose(tab, :crabapple)
   expect tab.texts(css(".score h2")) == ["Crabapple"] and tab.is_visible("1 of 3 sealed")
 }
 

@@ -13,7 +13,7 @@ import ./sound
 const sunrise_seconds = 6.0
 const nightfall_seconds = 1.0
 
-var game = Game(saved.records.first_unglazed())
+var game = resume(saved.open_tree())
 pub live kind = @game.kind
 pub live night = @game.night
 pub live outcome = @game.night.outcome()
@@ -31,14 +31,26 @@ var grip: Grip? = none
 // The rain moves in whole ticks, so that it falls the same way on every screen.
 var unspent_seconds = 0.0
 
-pub fn start(next: Kind) {
+fn resume(tree: Kind) -> Game { Game.resume(tree, saved.night(tree)) }
+
+pub fn choose(next: Kind) {
   drop_grip()
-  @game.start(next)
+  @game = resume(next)
+  saved.keep_tree(next)
 }
 
-pub fn start_over() { @game.start_over() }
+// Only a move that changes the night is saved, so an idle tab never overwrites another's play.
+fn make_move(move: fn(edit Game)) {
+  before = copy @game.night.log
+  move(edit @game)
+  if @game.night.log == before { return }
+  saved.keep_night(@kind, @game.night.log)
+  saved.keep_tree(@kind)
+}
 
-pub fn undo() { @game.undo() }
+pub fn start_over() { make_move(it => it.start_over()) }
+
+pub fn undo() { make_move(it => it.undo()) }
 
 pub fn advance(seconds: F64) {
   rate = if @outcome == :won { 1.0 / sunrise_seconds } else { -1.0 / nightfall_seconds }
@@ -55,16 +67,21 @@ pub fn advance(seconds: F64) {
   }
 }
 
+// One sunrise can follow another, if the next tree was left with its winning drops in the air.
 task greet_the_sun {
   run while @outcome == :won
+  restart on @kind
 
+  // If storage is full, the night makes room for the score.
+  saved.keep_night(@kind, [])
+  saved.keep_tree(none)
   saved.add_record(@kind, @night.bursts)
   sound.play(notes.sunrise())
 }
 
 pub fn release() {
   sound.wake()
-  _ = @game.release(@aim)
+  make_move(it => _ = it.release(@aim))
 }
 
 pub fn toggle_limits() { @shows_all_limits = not @shows_all_limits }

@@ -1,5 +1,7 @@
 // What the browser keeps between visits.
+import json
 import storage
+import ./rules/night { Burst }
 import ./rules/orchard { Kind }
 import ./rules/records { Records }
 
@@ -7,3 +9,33 @@ live slot = storage.slot("records", Records {})
 pub live records = @slot.value
 
 pub fn add_record(kind: Kind, bursts: Int) { @slot.change(it => it.add(kind, bursts)) }
+
+// Each tree's night has a key of its own, so that one that's spoiled costs no other.
+fn night_key(kind: Kind) -> Text { "night/{kind.name}" }
+
+// This is empty if nothing is kept, or if it can't be read.
+pub fn night(kind: Kind) -> List<Burst> {
+  text = Storage.get(:local, night_key(kind)) else return []
+  json.try_decode<List<Burst>>(text) else []
+}
+
+pub fn keep_night(kind: Kind, log: List<Burst>) {
+  text = json.encode(log)
+  _ = Storage.set(:local, night_key(kind), if log.is_empty() { none } else { text })
+}
+
+const tree_key = "tree"
+
+// Each tab has a tree of its own, and a new tab takes the one that was last played in any.
+pub fn open_tree() -> Kind {
+  name = Storage.get(:tab, tree_key) else Storage.get(:local, tree_key) else ""
+  _ = Storage.set(:tab, tree_key, name)
+  Kind.from_name(name) else @records.first_unglazed()
+}
+
+// With none, the page will open on the first tree that's left to glaze.
+pub fn keep_tree(kind: Kind?) {
+  name = kind?.name else ""
+  _ = Storage.set(:tab, tree_key, name)
+  _ = Storage.set(:local, tree_key, name)
+}

@@ -1,6 +1,6 @@
 // Reads the glaze on thick wood back from the canvas.
-import test_tabs { BrowserTab, css, wait }
-import ../driving { open_game, painted_at, rain_at, stage }
+import test_tabs { BrowserTab, wait }
+import ../driving { choose, open_game, painted_at, rain_at, stage }
 import ../rules/aim { Aim }
 import ../rules/orchard { Kind }
 import ../rules/vector { heading }
@@ -61,9 +61,7 @@ test "on any tree's thick wood, glaze is blue where it's deep, and thins to bark
   set_time_limit(180s)
   kind = each(Kind.all)
   tab = open_game()
-  tab.click("Trees")
-  tab.click(css(".trees b", text: kind.title))
-  wait(1s)
+  choose(tab, kind)
   var night = Night(kind.grow()), middles_seen = 0, ends_seen = 0
   for x in [300, 380, 400] {
     glaze(tab, edit night, x)

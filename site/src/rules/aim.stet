@@ -1,4 +1,5 @@
 // Where the cloud is and how its rain slants, and the burst of drops that comes of that.
+import json { Json }
 import random
 import ./drop { Drop, World }
 import ./tree
@@ -16,6 +17,7 @@ pub type CloudX = Int where leftmost <= it <= rightmost
 pub type Slant = Int where -steepest <= it <= steepest
 
 pub data Aim { x: CloudX = 380, slant: Slant = 0 }
+pub Aim is Json
 
 const throw_speed = 260.0
 const cloud_mouth = 15.0

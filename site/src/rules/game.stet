@@ -1,19 +1,18 @@
-// The night in play, with a way back from each burst and each fresh start.
+// One tree's night, with a way back from each burst and each fresh start.
 import extra/undo
 import ./aim { Aim }
 import ./night { Burst, Happening, Night }
 import ./orchard { Kind }
 
-// What Undo goes back to, which may be on another tree.
-data Turn { kind: Kind, night: Night }
+const undo_limit = 1000
 
-pub type Game { pub readonly kind: Kind, pub readonly night: Night, history: undo.History<Turn> }
+pub type Game { pub readonly kind: Kind, pub readonly night: Night, history: undo.History<Night> }
   claim @history.max_steps > 0
 
 pub fn Game.new(kind: Kind) -> Game {
   claim result.kind == kind and result.night.bursts == 0 and not result.can_undo()
 
-  Game { kind, night: Night(kind.grow()), history: undo.History<Turn>.new() }
+  Game { kind, night: Night(kind.grow()), history: undo.History<Night>.new(max_steps: undo_limit) }
 }
 
 // Plays a night again from its log, and lets the last drops freeze. If the cloud refuses one of the
@@ -39,8 +38,6 @@ pub fn Game.resume(kind: Kind, log: [Burst]) -> Game {
   game
 }
 
-fn Game.turn(self) -> Turn { Turn { kind: @kind, night: @night } }
-
 pub fn Game.tick(edit self) -> List<Happening> {
   claim @night.bursts == old @night.bursts and identical(@history, old @history)
   claim if (old @night).outcome() == :won { @night.outcome() == :won }
@@ -57,7 +54,7 @@ pub fn Game.release(edit self, from: Aim) -> Bool {
   }
 
   if not @night.can_release() { return false }
-  @history.record(@turn())
+  @history.record(@night)
   @night.release(from)
 }
 
@@ -70,7 +67,8 @@ pub fn Game.can_undo(self) -> Bool {
 // Carries on as if the last burst had never been released. Drops that were falling then may still
 // have been too much for a branch, and if so their bursts are taken back too.
 pub fn Game.undo(edit self) {
-  // Undo stops once the sun rises.
+  // Undo stays on this tree, and stops once the sun rises.
+  claim @kind == old @kind
   claim if (old @night).outcome() == :won { identical(self, old self) }
 
   // It leaves no drop falling, and only stops at a snap if there's nothing further back.
@@ -78,38 +76,25 @@ pub fn Game.undo(edit self) {
   claim if @night.outcome() == :lost { not @can_undo() }
 
   if not @can_undo() { return }
-  var turn = @turn()
-  while @history.undo(edit turn) {
-    turn.night.settle()
-    if turn.night.outcome() != :lost { break }
+  while @history.undo(edit @night) {
+    @night.settle()
+    if @night.outcome() != :lost { break }
   }
-
-  @kind = turn.kind
-  @night = turn.night
 }
 
-// Starts a tree bare, whether it's this one or another. Undo can reverse that, so that a slip of
-// the finger doesn't cost an unfinished tree.
-pub fn Game.start(edit self, kind: Kind) {
-  claim @kind == kind and @night.bursts == 0
+// Undo can reverse this, so that a slip of the finger doesn't cost an unfinished tree.
+pub fn Game.start_over(edit self) {
+  claim @kind == old @kind and @night.bursts == 0
 
   // An unfinished night can be brought back, and a won night can't.
   claim if old @night.bursts > 0 { @can_undo() == ((old @night).outcome() != :won) }
 
-  // Leaving a bare tree forgets nothing, and adds no step to go back through.
+  // On a bare tree it forgets nothing, and adds no step to go back through.
   claim if old @night.bursts == 0 { identical(@history, old @history) }
 
   if @night.bursts > 0 {
-    if @night.outcome() == :won { @history.clear() } else { @history.record(@turn()) }
+    if @night.outcome() == :won { @history.clear() } else { @history.record(@night) }
   }
 
-  @kind = kind
-  @night = Night(kind.grow())
-}
-
-pub fn Game.start_over(edit self) {
-  claim @kind == old @kind and @night.bursts == 0
-  claim if old @night.bursts > 0 { @can_undo() == ((old @night).outcome() != :won) }
-
-  @start(@kind)
+  @night = Night(@kind.grow())
 }

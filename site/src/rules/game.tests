@@ -117,16 +117,16 @@ test "the longest pause in a log takes no longer than the tree needs to come to 
 }
 
 // The last two are runs of bursts, which reach endings that single ones seldom would.
-type Move = rain(Aim) | short_wait | long_wait | undo | start_over | choose(Kind) | flood | solve
+type Move = rain(Aim) | short_wait | long_wait | undo | start_over | flood | solve
 type Moves = List<Move> where it.size <= 10
 
 // A game, and beside it a plain list of the nights that Undo should go back through.
-type Twins { game: Game, kind: Kind, night: Night, earlier: List<(Kind, Night)> = [] }
+type Twins { game: Game, night: Night, earlier: List<Night> = [] }
 
 fn Twins.rain(edit self, from: Aim, ticks: Int) {
   before = copy @night
   is_released = @night.release(from)
-  if is_released { @earlier.push((@kind, before)) }
+  if is_released { @earlier.push(before) }
   expect @game.release(from) == is_released
   @wait(ticks)
 }
@@ -138,8 +138,7 @@ fn Twins.wait(edit self, ticks: Int) {
 
 fn Twins.undo(edit self) {
   @game.undo()
-  while @earlier.pop() is some((kind, before)) {
-    @kind = kind
+  while @earlier.pop() is some(before) {
     @night = before
     @night.settle()
     if @night.outcome() != :lost { break }
@@ -149,38 +148,34 @@ fn Twins.undo(edit self) {
   expect @game.night.outcome() != :lost
 }
 
-// With no `choice`, this starts the same tree over.
-fn Twins.start(edit self, choice: Kind?) {
-  if choice is some(kind) { @game.start(kind) } else { @game.start_over() }
-  if @night.bursts > 0 and @night.outcome() != :won { @earlier.push((@kind, @night)) }
-  @kind = choice else @kind
-  @night = Night(@kind.grow())
+fn Twins.start_over(edit self) {
+  @game.start_over()
+  if @night.bursts > 0 and @night.outcome() != :won { @earlier.push(@night) }
+  @night = Night(@game.kind.grow())
 }
 
-test "Undo agrees with a plain list of nights, and always mends a snap" (moves: Moves) {
+test "Undo agrees with a plain list of nights, and always mends a snap" (
+  other: Kind?,
+  moves: Moves,
+) {
   set_time_limit(180s)
-  var twins = Twins {
-    game: Game(:crabapple),
-    kind: :crabapple,
-    night: Night(Kind.crabapple.grow()),
-  }
-
+  kind = other else :crabapple
+  var twins = Twins { game: Game(kind), night: Night(kind.grow()) }
   for move in moves {
     match move {
       :rain(from) => twins.rain(from, 50)
       :short_wait => twins.wait(20)
       :long_wait => twins.wait(600)
       :undo => twins.undo()
-      :start_over => twins.start(none)
-      :choose(kind) => twins.start(kind)
+      :start_over => twins.start_over()
       :flood => for _ in 0..14 { twins.rain(Aim { x: 260 }, 46) }
       :solve => for x in crabapple_solution { twins.rain(Aim { x }, 1000) }
     }
 
-    expect twins.game.kind == twins.kind and twins.game.night == twins.night
+    expect twins.game.kind == kind and twins.game.night == twins.night
     expect twins.game.can_undo() == not twins.earlier.is_empty()
   }
 
   twins.night.settle()
-  expect Game.resume(twins.kind, twins.game.night.log).night == twins.night
+  expect Game.resume(kind, twins.game.night.log).night == twins.night
 }

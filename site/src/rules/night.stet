@@ -1,5 +1,6 @@
 // One night's play on one tree. This keeps the account of the drops: drop.stet says where each
 // goes, and only this file can turn one into ice.
+import json { Json }
 import ./aim { Aim, burst_size }
 import ./burden { Burden, Ice, Verdict }
 import ./coat
@@ -18,6 +19,7 @@ pub data Water { drop: Drop, delay: Int, age: Int = 0 }
 
 // A burst as it was released. `pause` counts the ticks since the one before, until all was still.
 pub data Burst { aim: Aim, pause: Size }
+pub Burst is Json { is_saved = true }
 
 // Something to see or hear.
 pub type Happening =
