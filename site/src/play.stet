@@ -5,6 +5,7 @@ import ./rules/aim { Aim }
 import ./rules/course { tick_seconds }
 import ./rules/game { Game }
 import ./rules/grip { Grip }
+import ./rules/grove { Grove }
 import ./rules/orchard { Kind }
 import ./rules/vector { Vector }
 import ./saved
@@ -13,7 +14,8 @@ import ./sound
 const sunrise_seconds = 6.0
 const nightfall_seconds = 1.0
 
-var game = resume(saved.open_tree())
+var game = first_game()
+var grove = Grove()
 pub live kind = @game.kind
 pub live night = @game.night
 pub live outcome = @game.night.outcome()
@@ -31,11 +33,16 @@ var grip: Grip? = none
 // The rain moves in whole ticks, so that it falls the same way on every screen.
 var unspent_seconds = 0.0
 
-fn resume(tree: Kind) -> Game { Game.resume(tree, saved.night(tree)) }
+fn first_game() -> Game {
+  tree = saved.open_tree()
+  Game.resume(tree, saved.night(tree))
+}
 
 pub fn choose(next: Kind) {
   drop_grip()
-  @game = resume(next)
+  @grove.leave(@game)
+  @grove.catch_up(next, saved.night(next))
+  @game = @grove.games[next]
   saved.keep_tree(next)
 }
 

@@ -13,15 +13,20 @@ pub fn add_record(kind: Kind, bursts: Int) { @slot.change(it => it.add(kind, bur
 // Each tree's night has a key of its own, so that one that's spoiled costs no other.
 fn night_key(kind: Kind) -> Text { "night/{kind.name}" }
 
+// The nights that storage had no room for.
+var unsaved = Map<Kind, List<Burst>>()
+
 // This is empty if nothing is kept, or if it can't be read.
 pub fn night(kind: Kind) -> List<Burst> {
+  if @unsaved.get(kind) is some(log) { return log }
   text = Storage.get(:local, night_key(kind)) else return []
   json.try_decode<List<Burst>>(text) else []
 }
 
 pub fn keep_night(kind: Kind, log: List<Burst>) {
   text = json.encode(log)
-  _ = Storage.set(:local, night_key(kind), if log.is_empty() { none } else { text })
+  is_saved = Storage.set(:local, night_key(kind), if log.is_empty() { none } else { text })
+  if is_saved { _ = @unsaved.swap_remove(kind) } else { @unsaved[kind] = log }
 }
 
 const tree_key = "tree"

@@ -1,5 +1,6 @@
 import test_tabs { BrowserTab, css, role, wait }
 import ./driving { choose, click_at, drops, glaze_crabapple, open_game, rain_at }
+import ./rules/aim { Aim }
 
 with test_tabs
 
@@ -109,4 +110,101 @@ test "a kept night that can't be read starts bare, and costs no score or other t
   expect card(tab, :crabapple) == ["Best 5 · par 6"]
   choose(tab, :elder)
   expect drops(tab) == on_the_elder and on_the_elder.sum() == 10
+}
+
+test "on coming back to a tree, Undo still takes back its Start over and its bursts" {
+  set_time_limit(120s)
+  tab = open_game()
+  rain_at(tab, [452.0, 117.0])
+  tab.click("Start over")
+  choose(tab, :rowan)
+  click_at(tab, 300.0)
+  choose(tab, :crabapple)
+  for bursts in ["2 bursts, 2", "1 burst, 1", "0 bursts, 0"] {
+    tab.click("Undo")
+    expect standing(tab) == "Crabapple, {bursts} of 3 sealed"
+  }
+
+  expect tab.is_disabled("Undo")
+}
+
+test "a tree that was left with its winning drops in the air has its sunrise on coming back" {
+  set_time_limit(180s)
+  tab = open_game()
+  choose(tab, :rowan)
+  tab.store(:local, "night/rowan", json.encode(rowan_solution))
+  choose(tab, :crabapple)
+  rain_at(tab, [452.0, 117.0, 550.0, 557.0])
+  click_at(tab, 552.0)
+  choose(tab, :elder)
+  wait(6s)
+  expect tab.stored(:local, "records") is none
+  choose(tab, :crabapple)
+  expect tab.has_text(role(:status), "in 5 bursts")
+
+  // The rowan was left in the same way, so one sunrise follows the other.
+  tab.click("Next tree")
+  expect tab.has_text(role(:status), "in 4 bursts") and tab.stored(:local, "night/rowan") is none
+  expect [card(tab, :crabapple), card(tab, :rowan)] == [["Best 5 · par 6"], ["Best 4 · par 8"]]
+}
+
+const rowan_solution: List<Burst> = [(596, -18), (675, 0), (178, 36), (65, 0)].map(
+  ((x, slant)) => Burst { aim: Aim { x, slant }, pause: 1500 }
+)
+
+test "when storage is full, play goes on, and each tree keeps its night until there's room" {
+  set_time_limit(180s)
+  tab = open_game()
+  rain_at(tab, [452.0])
+  tab.set_storage_full(true)
+  rain_at(tab, [117.0])
+  choose(tab, :rowan)
+  rain_at(tab, [300.0])
+  choose(tab, :crabapple)
+  expect standing(tab) == "Crabapple, 2 bursts, 2 of 3 sealed"
+  rain_at(tab, [550.0, 557.0, 552.0])
+  tab.click("Next tree")
+  expect standing(tab) == "Rowan, 1 burst, 0 of 4 sealed"
+  choose(tab, :crabapple)
+  expect standing(tab) == "Crabapple, 0 bursts, 0 of 3 sealed"
+
+  choose(tab, :rowan)
+  tab.set_storage_full(false)
+  rain_at(tab, [500.0])
+  choose(tab, :crabapple)
+  choose(tab, :rowan)
+  expect standing(tab) == "Rowan, 2 bursts, 0 of 4 sealed"
+  reload(tab)
+  expect standing(tab) == "Rowan, 2 bursts, 0 of 4 sealed"
+}
+
+test "of two tabs on one tree, the later change is kept, whatever the other tab goes on to do" {
+  set_time_limit(180s)
+  (first, second) = (open_game(), open_game())
+  click_at(first, 452.0)
+  click_at(second, 28.0)
+  wait(500ms)
+  click_at(second, 28.0)
+
+  // The first tab's drops freeze after the second's bursts, and it leaves later still.
+  wait(8s)
+  expect standing(first) == "Crabapple, 1 burst, 1 of 3 sealed"
+  if each(true, false) { reload(first) } else { choose(first, :rowan) }
+  choose(first, :crabapple)
+  expect drops(first) == [0, 0, 20]
+  first.click("Undo")
+  reload(second)
+  expect drops(second) == [0, 0, 10]
+}
+
+test "each tab reloads on its own tree, and a new one opens on the tree that was last played" {
+  set_time_limit(120s)
+  (first, second) = (open_game(), open_game())
+  choose(second, :elder)
+  reload(first)
+  expect standing(first).starts_with("Crabapple")
+  choose(first, :rowan)
+  reload(second)
+  expect standing(second).starts_with("Old red elder")
+    and standing(open_game()).starts_with("Rowan")
 }

@@ -34,7 +34,7 @@ pub fn Game.resume(kind: Kind, log: [Burst]) -> Game {
     if not game.release(burst.aim) { return Game(kind) }
   }
 
-  game.night.settle()
+  game.settle()
   game
 }
 
@@ -43,6 +43,13 @@ pub fn Game.tick(edit self) -> List<Happening> {
   claim if (old @night).outcome() == :won { @night.outcome() == :won }
 
   @night.tick()
+}
+
+pub fn Game.settle(edit self) {
+  claim @night.water.is_empty() and @night.log == old @night.log
+  claim @kind == old @kind and identical(@history, old @history)
+
+  @night.settle()
 }
 
 pub fn Game.release(edit self, from: Aim) -> Bool {
