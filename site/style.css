@@ -162,6 +162,7 @@ dialog.picker { width: min(760px, 100vw - 24px); max-width: none; }
   gap: 0 6px;
   color: var(--soft-ink);
 }
+.trees .progress { color: var(--ice); }
 
 dialog.help { width: min(620px, 100vw - 24px); max-width: none; }
 .help ul { display: grid; gap: 9px; list-style: none; color: var(--soft-ink); }

@@ -72,7 +72,10 @@ pub fn run(action: Action) {
     :undo => play.undo()
     :start_over => play.start_over()
     :limits => play.toggle_limits()
-    :trees => open(:picker)
+    :trees => {
+      play.look_over_trees()
+      open(:picker)
+    }
     :sound => sound.toggle()
     :help => open(:help)
   }

@@ -36,7 +36,10 @@ pub view Help(on.close) {
         "12 drops, can hold 20, and snaps at 21. The tags and their colors don't count falling "
         "drops, so let the rain freeze before you trust them."
       </li>
-      <li><b>"See the sunrise. "</b>"Finish in par for three stars. Undo costs nothing."</li>
+      <li>
+        <b>"See the sunrise. "</b>
+        "Finish in par for three stars. Undo costs nothing, and a half-done tree waits in Trees."
+      </li>
     </ul>
     <shortcuts.Sheet commands={controls.commands}/>
   </dialog.Dialog>

@@ -58,5 +58,6 @@ view Choice(kind: Kind, on.choose) {
     } else {
       <small>"{kind.berry_count()} berries · par {kind.par}"</small>
     }
+    if play.progress(kind) is some(words) { <small class="progress">{words}</small> }
   </button>
 }

@@ -46,6 +46,19 @@ pub fn choose(next: Kind) {
   saved.keep_tree(next)
 }
 
+// Brings the other trees up to date with what's kept, so that `progress` can tell of them.
+pub fn look_over_trees() {
+  for tree in Kind.all {
+    if tree != @kind { @grove.catch_up(tree, saved.night(tree)) }
+  }
+}
+
+// How far a tree is, if it's half done. A night isn't over until its sunrise has been seen.
+pub fn progress(tree: Kind) -> Text? {
+  if tree != @kind { return @grove.games.get(tree)?.night.progress() }
+  if @outcome == :won { none } else { @night.progress() }
+}
+
 // Only a move that changes the night is saved, so an idle tab never overwrites another's play.
 fn make_move(move: fn(edit Game)) {
   before = copy @game.night.log

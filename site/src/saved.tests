@@ -57,6 +57,28 @@ test "drops that were falling at a reload are found frozen, and can bring the su
   expect standing(tab) == "Crabapple, 0 bursts, 0 of 3 sealed"
 }
 
+test "each tree keeps its own night, and its card says how far that is" {
+  set_time_limit(180s)
+  tab = open_game()
+  rain_at(tab, [452.0, 117.0])
+  choose(tab, :rowan)
+  expect drops(tab) == [0, 0, 0] and tab.is_disabled("Undo") and card(tab, :rowan).size == 1
+  rain_at(tab, [300.0, 500.0])
+  reload(tab)
+  expect standing(tab) == "Rowan, 2 bursts, 0 of 4 sealed" and drops(tab)[1] == 20
+  expect card(tab, :crabapple) == ["3 berries · par 6", "2 of 3 sealed"]
+  expect card(tab, :rowan) == ["4 berries · par 8", "0 of 4 sealed"]
+  choose(tab, :crabapple)
+  rain_at(tab, [550.0, 557.0, 552.0])
+  tab.click("Next tree")
+  expect standing(tab) == "Rowan, 2 bursts, 0 of 4 sealed"
+  choose(tab, :crabapple)
+  expect drops(tab) == [0, 0, 0] and tab.is_disabled("Undo")
+  expect card(tab, :crabapple) == ["Best 5 · par 6"]
+  rain_at(tab, [452.0])
+  expect card(tab, :crabapple) == ["Best 5 · par 6", "1 of 3 sealed"]
+}
+
 test "a snap outlasts a reload, even one that was still to come, and can be taken back" {
   set_time_limit(180s)
   tab = open_game()
@@ -64,6 +86,7 @@ test "a snap outlasts a reload, even one that was still to come, and can be take
   if each(true, false) { rain_at(tab, [250.0]) } else { click_at(tab, 250.0) }
   reload(tab)
   expect tab.is_visible("The limb snapped") and drops(tab) == [0, 29, 41]
+  expect card(tab, :crabapple) == ["3 berries · par 6", "Snapped"]
   tab.click("Take it back")
   expect standing(tab).contains(", 6 bursts") and drops(tab) == [0, 55, 5]
 }
@@ -107,7 +130,8 @@ test "a kept night that can't be read starts bare, and costs no score or other t
     expect drops(tab) == [10, 0, 0] and tab.stored(:local, "night/rowan") == kept
   }
 
-  expect card(tab, :crabapple) == ["Best 5 · par 6"]
+  tab.store(:local, "night/hawthorn", "oops")
+  expect card(tab, :crabapple) == ["Best 5 · par 6"] and card(tab, :hawthorn).size == 1
   choose(tab, :elder)
   expect drops(tab) == on_the_elder and on_the_elder.sum() == 10
 }
@@ -138,7 +162,7 @@ test "a tree that was left with its winning drops in the air has its sunrise on 
   click_at(tab, 552.0)
   choose(tab, :elder)
   wait(6s)
-  expect tab.stored(:local, "records") is none
+  expect tab.stored(:local, "records") is none and card(tab, :crabapple)[1] == "3 of 3 sealed"
   choose(tab, :crabapple)
   expect tab.has_text(role(:status), "in 5 bursts")
 

@@ -113,6 +113,12 @@ pub fn Night.outcome(self) -> Outcome {
   if @water.is_empty() and @is_glazed() { :won } else { :playing }
 }
 
+// How far the night has got, once it has begun.
+pub fn Night.progress(self) -> Text? {
+  if @bursts == 0 { return none }
+  if @outcome() == :lost { "Snapped" } else { "{@sealed_count()} of {@tree.berries.size} sealed" }
+}
+
 pub fn Night.is_pouring(self) -> Bool { @water.any(wet => wet.age < wet.delay) }
 
 pub fn Night.is_still(self) -> Bool {
