@@ -169,3 +169,23 @@ test "Space rains as soon as a dialog has closed" {
   tab.press("space")
   expect drops(tab) == [10, 0, 0]
 }
+
+// Stet's runtime sees to this, since the second click lands on another control.
+test "on a phone, a double click on a card doesn't press the Undo that's under it" {
+  tab = open_game()
+  choose(tab, :rowan)
+  click_at(tab, 300.0)
+  tab.resize(320, 568)
+  undo = tab.bounding_box("Undo")
+  choose(tab, :crabapple)
+  tab.click("Trees")
+
+  // Pointing at the card scrolls it into view.
+  card = css(".trees button:nth-child(2)")
+  tab.point_at(card, 5.0, 140.0)
+  box = tab.bounding_box(card)
+  expect box.x + 5.0 < undo.x + undo.width
+  tab.point_at(card, 5.0, undo.y + 10.0 - box.y)
+  tab.double_click(card)
+  expect score(tab)[..2] == ["Rowan", "1 burst · par 8"]
+}

@@ -116,6 +116,19 @@ test "the longest pause in a log takes no longer than the tree needs to come to 
   expect Game.resume(:crabapple, log).night.bursts == 2
 }
 
+test "a night of any length is resumed whole, and Undo takes back its last 1,000 bursts" {
+  set_time_limit(180s)
+  miss = Burst { aim: Aim { x: 20, slant: -40 }, pause: 45 }
+  var game = Game.resume(:crabapple, List.filled(1002, miss)), steps = 0
+  expect game.night.ground.size == 10_020
+  while game.can_undo() {
+    game.undo()
+    steps += 1
+  }
+
+  expect steps == 1000 and game.night.bursts == 2
+}
+
 // The last two are runs of bursts, which reach endings that single ones seldom would.
 type Move = rain(Aim) | short_wait | long_wait | undo | start_over | flood | solve
 type Moves = List<Move> where it.size <= 10
