@@ -4,7 +4,7 @@ A bare tree stands in air just below freezing. Drop rain through its twigs, seal
 ice without snapping a branch, and the sun comes up. There are six trees, each with a par.
 
     stet run --watch    # serves it at http://127.0.0.1:8080
-    stet test           # most page tests need Chromium, and two need DejaVu Sans as the system's font
+    stet test           # most page tests need Chromium, and two the font DejaVu Sans
     stet release        # writes the site to site/dist
 
 It's written in Stet, whose pages are experimental. It has only been tried in Chromium.
@@ -23,8 +23,8 @@ A tag such as 12/20 gives a branch's load and its limit, in drops. Tags show on 
 you're aiming at and on those under strain. Limits shows them all, and then a bare branch's tag has
 just its limit. A tag with no room on its branch sits nearby, and a line ties it back.
 
-Tags and their colors count frozen drops only. While more than ten drops are falling, the advice says
-so, unless it has a warning or an ending to give.
+Tags and their colors count frozen drops only. While more than ten drops are falling, the advice
+says so, unless it has a warning or an ending to give.
 
 Undo takes back a burst, a snap or Start over on the tree in play, at no cost, until the sun rises.
 It goes back up to 1,000 steps on each tree. After a reload it takes back the kept night's bursts,
@@ -39,10 +39,14 @@ It keeps your best scores, and each tree's unfinished night.
 - A reload returns to that tab's tree, and a new tab opens on the tree that was last played.
 - Sunrise ends that tree's night alone. Once you leave or reload, the tree is bare, and a reload
   opens the first tree that has no score.
-- If storage is full, play goes on, and the nights last until the page is closed or reloaded.
+- If storage is full, play goes on with no notice. A reload then finds the last night that fitted.
 - A kept night that can't be read starts bare, and costs no score or other tree.
 - Of two tabs on one tree, the later change is kept. Each goes on showing its own night until it
   leaves the tree or reloads.
+
+A night is kept as a log of its bursts, and is played again from that, which took up to 25 ms a
+burst here. So after a reload, Trees is slow to open the first time: about two seconds, with all six
+trees as far as par.
 
 ## The rules, and how they're checked
 
@@ -73,7 +77,8 @@ calls them, keeps time and shows their answers is only tested, except where this
   Limits on, every standing branch has. The riskiest branch is the loaded one with the least room.
   After a snap, the score's gauge is instead the first branch that snapped, full to its limit.
 - Drops that are still falling count toward no load. So bursts in quick succession can snap a branch
-  that had no tag or warning when the last of them was released. The advice about that is only tested.
+  that had no tag or warning when the last of them was released. The advice about that is only
+  tested.
 - Proved: no two tags overlap at all, at any size of lettering, and each one is handed to the
   function that paints a tag. What that paints is only tested: tests read the figures back from
   the canvas's pixels, for each digit and each color of tag, and compare them with the tree's.
@@ -92,18 +97,32 @@ calls them, keeps time and shows their answers is only tested, except where this
   misses the ice. Only drops that freeze on the berry itself count, and not an icicle beside it.
 
 **Undo goes back until the sun rises.**
-- Proved: Undo is on offer after each burst, and after leaving an unfinished night, for the same
-  tree or another. It does nothing to a won night, and isn't on offer after leaving one. It leaves
-  no drop falling, and only stops at a snap if there's nothing further back.
-- Which night it goes back to is only tested, against a plain list of nights, in random play.
+- Proved: Undo is on offer after each burst, and after starting an unfinished night over. It does
+  nothing to a won night, and isn't on offer after starting one over. It stays on its tree, leaves no
+  drop falling, and only stops at a snap if there's nothing further back.
+- Which night it goes back to is only tested, against a plain list of nights, in random play. Its
+  limit is only tested too.
+
+**A tree that you come back to is the one that you left.**
+- Proved: each burst that's released goes in the night's log. A night that's played again from a log
+  has all of its bursts, with their aims and in order, or else is bare. No drop is still falling, and
+  each is counted once. Undo is on offer if it has a burst and isn't won.
+- Proved: leaving one tree, or coming back to it, changes no other tree's waiting game. One whose log
+  is still the kept one is left just as it was, with its Undo.
+- Only tested, on each tree and in random play: a real night's log is never refused, and playing it
+  again gives the very same ice and bending, so that the next burst and each Undo do the same.
+- Only tested, in the page: saving and reading the logs, the cards, full storage and two tabs.
+
+**No burst is released by a click that was meant for a dialog.**
+- Only tested, for each way to close each dialog, with a mouse and with a finger.
 
 It's also proved that the stars follow par as above, and that adding a score never loses a record,
 makes one worse, or changes another tree's. That a score is saved only at sunrise is only tested.
 
 So are the controls, the main figures and shapes that the page shows, and that each tree can be
-glazed under par. Of the glaze's look, tests read only that it's blue on thick wood and thins to
-bark at its ends. The sunrise's beams, the glints and the robin have only been looked at. Nobody has
-listened to the sound.
+glazed under par. Of the glaze's look, tests read only that it's blue on thick wood, paler at the
+edge, and thins to bark at its ends. The sunrise's beams, the glints and the robin have only been
+looked at. Nobody has listened to the sound.
 
 ## The code
 
@@ -112,14 +131,15 @@ listened to the sound.
 | rules/burden, coat, night, strain | The rules above, with their claims |
 | rules/drop, contact, course | How a drop moves, and how ice shapes and bends the tree |
 | rules/tree, growth, orchard | The six trees, which grow from seeds |
-| rules/aim, grip, game, records | Aiming, Undo and scores |
+| rules/aim, grip, game, grove, records | Aiming, Undo, the trees that are waiting, and scores |
 | aids, tag_layout, area | Which tags are shown, what they say and where they go, with their claims |
 | play, saved, sound | The page's state |
 | app, stage, tally, advice, controls, picker, help | The views |
 | paint/ | The canvas, with a file for each thing in the picture |
 
 The rain falls the same way each time, and rules/orchard.tests replays a solution for each tree. So
-a change to the physics or to a tree's growth may call for new solutions, and new pars.
+a change to the physics or to a tree's growth may call for new solutions, and new pars. It also
+changes what comes of the nights that players have kept.
 
 The page uses Stet's look, icons, dialog, shortcuts and extra/undo. It leaves out toasts, since a
 notice here has to stay until it's dealt with, and tooltips, since each button has its name on it.
