@@ -39,7 +39,8 @@ It keeps your best scores, and each tree's unfinished night.
 - A reload returns to that tab's tree, and a new tab opens on the tree that was last played.
 - Sunrise ends that tree's night alone. Once you leave or reload, the tree is bare, and a reload
   opens the first tree that has no score.
-- If storage is full, play goes on with no notice. A reload then finds the last night that fitted.
+- If storage is full, play goes on, and a night that can't be saved brings no notice. It lasts until
+  a reload, which finds the night as it was last saved.
 - A kept night that can't be read starts bare, and costs no score or other tree.
 - Of two tabs on one tree, the later change is kept. Each goes on showing its own night until it
   leaves the tree or reloads.
