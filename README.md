@@ -31,14 +31,40 @@ It goes back up to 1,000 steps on each tree. After a reload it takes back the ke
 as many as that, but doesn't reach past a Start over. Once the last berry is sealed, the cloud gives
 no more rain. Par earns three stars, and up to half as many bursts again earns two.
 
+The last burst's drops leave faint trails, until the next burst, Undo, Start over, change of tree,
+reload or sunrise. They hide while a hint shows, and never cross a tag. Pointing at a berry in the
+score, tapping it or focusing it rings that berry on the tree. The hoarfrost at sunrise is only a
+look.
+
+## Hints
+
+Hint, or H, is on offer while nothing has snapped and some berry is unsealed. It waits until all is
+still, and then tries 365 aims: x of 20, 30 and so on to 740, each straight and at 18 and 36 degrees
+either way. Of those that snap nothing, it shows the one that ices the most bare sides. Ties go to
+the gentler slant, then the leftmost cloud, then the leftward slant. If none ices a side, it says so.
+
+- A ghost cloud marks the aim, with its drops' paths and the sides that they'll ice. Rain here
+  releases just that burst, and leaves your own cloud where it is. So does Enter, unless a button
+  has the focus.
+- A burst, Undo, Start over, a change of tree or a reload ends the search, the hint or the message.
+  So does a snap, or the last berry being sealed. A key whose button is off does nothing, and nor
+  does a click that releases nothing, or asking again.
+- A night is hinted once a hint has been shown, used or not. That lasts through Undo, a change of
+  tree and a reload. A search that's cut short or finds nothing is free.
+- Start over begins an unhinted night, even from a hinted bare tree. Undo takes that back too, and
+  the night is then hinted if either one was.
+- A hinted win earns one star, and never sets or changes a best score. The tree counts as glazed,
+  and its card says "Glazed with hints" unless it has a best score.
+
 ## What the browser keeps
 
-It keeps your best scores, and each tree's unfinished night.
+It keeps your best scores, which trees were glazed with hints, and each tree's unfinished night.
+Scores and nights from before there were hints open as unhinted.
 - Choosing a tree brings its night back, and its card in Trees says how far that is. Drops that were
   falling are found frozen. If they snap a branch or win, you see that when you come back.
 - A reload returns to that tab's tree, and a new tab opens on the tree that was last played.
 - Sunrise ends that tree's night alone. Once you leave or reload, the tree is bare, and a reload
-  opens the first tree that has no score.
+  opens the first tree that hasn't been glazed.
 - If storage is full, play goes on, and a night that can't be saved brings no notice. It lasts until
   a reload, which finds the night as it was last saved.
 - A kept night that can't be read starts bare, and costs no score or other tree.
