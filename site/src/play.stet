@@ -7,6 +7,7 @@ import ./rules/game { Game }
 import ./rules/grip { Grip }
 import ./rules/grove { Grove }
 import ./rules/orchard { Kind }
+import ./rules/trails { Trails }
 import ./rules/vector { Vector }
 import ./saved
 import ./sound
@@ -27,6 +28,7 @@ pub var shows_all_limits = false
 // This runs from 0 at night to 1 when the sun is up.
 pub var dawn = 0.0
 pub var sparks: List<Spark> = []
+pub var trails = Trails()
 
 var grip: Grip? = none
 
@@ -43,6 +45,7 @@ pub fn choose(next: Kind) {
   @grove.leave(@game)
   @grove.catch_up(next, saved.night(next))
   @game = @grove.games[next]
+  @trails = Trails()
   saved.keep_tree(next)
 }
 
@@ -64,6 +67,7 @@ fn make_move(move: fn(edit Game)) {
   before = copy @game.night.log
   move(edit @game)
   if @game.night.log == before { return }
+  @trails = Trails()
   saved.keep_night(@kind, @game.night.log)
   saved.keep_tree(@kind)
 }
@@ -84,6 +88,8 @@ pub fn advance(seconds: F64) {
       @sparks.push(Spark(happening))
       sound.play(notes.of(happening))
     }
+
+    @trails.follow(@game.night)
   }
 }
 
@@ -101,7 +107,9 @@ task greet_the_sun {
 
 pub fn release() {
   sound.wake()
+  if not @night.can_release() { return }
   make_move(it => _ = it.release(@aim))
+  @trails = Trails.of_last_burst(@night)
 }
 
 pub fn toggle_limits() { @shows_all_limits = not @shows_all_limits }

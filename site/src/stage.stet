@@ -80,6 +80,7 @@ fn paint_scene(pen: Pen, lens: Camera, light: Light, seconds: F64) {
   scene = Scene {
     night: play.night,
     sparks: play.sparks,
+    trails: play.trails.paths,
     aim: play.aim,
     light,
     shows_all_limits: play.shows_all_limits,

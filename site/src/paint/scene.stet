@@ -3,11 +3,12 @@ import browser
 import ../aids { Aids }
 import ../rules/aim { Aim }
 import ../rules/night { Night }
-import ../rules/vector { xy }
+import ../rules/vector { Vector, xy }
 import ./berries
 import ./brush { Pen }
 import ./ice
 import ./light { Light }
+import ./paths
 import ./rain
 import ./robin
 import ./sparks { Spark }
@@ -20,6 +21,7 @@ import ./wreck
 pub data Scene {
   night: read Night,
   sparks: [Spark],
+  trails: [List<Vector>],
   aim: Aim,
   light: Light,
   shows_all_limits: Bool,
@@ -36,7 +38,9 @@ pub fn Scene.paint(self, pen: Pen) {
       and every tag in aids.tags { tags.paint_one(_, tag, _) called }
   }
 
+  aids = Aids(@night, @aim, @shows_all_limits, @lettering)
   sunrise.beams(pen, @light, @seconds)
+  if @night.outcome() != :won { paths.trails(pen, @trails, aids.tags) }
   ice.paint_behind(pen, @night, @light)
   wood.paint(pen, @night.course, @light)
   ice.paint_in_front(pen, @night, @light)
@@ -44,14 +48,13 @@ pub fn Scene.paint(self, pen: Pen) {
   berries.paint(pen, @night, @light)
   sunrise.glints(pen, @night, @light, @seconds)
   robin.paint(pen, @night, @light.sunshine(), @seconds)
-  @paint_aids(pen)
+  @paint_aids(pen, aids)
   rain.drops(pen, @night)
   for spark in @sparks { spark.paint(pen) }
   @paint_cloud(pen)
 }
 
-fn Scene.paint_aids(self, pen: Pen) {
-  aids = Aids(@night, @aim, @shows_all_limits, @lettering)
+fn Scene.paint_aids(self, pen: Pen, aids: Aids) {
   rain.guide(pen, aids.guide, @seconds)
   tags.veins(pen, @night.course, aids.tags)
   tags.paint(pen, aids.tags, @lettering)

@@ -51,14 +51,18 @@ fn tie(pen: Pen, tag: Tag, lettering: F64) {
   brush.disc(pen, tag.anchor, lettering * 0.18, color)
 }
 
-fn paint_one(pen: Pen, tag: Tag, lettering: F64) {
+pub fn add_outline(pen: Pen, tag: Tag) {
   Area { left, top, width, height } = tag.area
+  pen.round_rect(left, top, width, height, F64(height) / 2.0)
+}
+
+fn paint_one(pen: Pen, tag: Tag, lettering: F64) {
   center = tag.area.center()
   style = style_of(tag.gauge.level())
   pen.begin_path()
-  pen.round_rect(left, top, width, height, F64(height) / 2.0)
+  add_outline(pen, tag)
   brush.fill(pen, style.background)
   brush.stroke(pen, "rgb(190 215 255 / 0.45)", 0.7)
   pen.fill_style = style.ink
-  pen.fill_text(tag.text, center.x, center.y + lettering * 0.05, F64(width) - lettering * 0.5)
+  pen.fill_text(tag.text, center.x, center.y + lettering * 0.05, F64(tag.area.width) - lettering * 0.5)
 }

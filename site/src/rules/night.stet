@@ -17,6 +17,8 @@ pub const lifespan = 20 * course.ticks_a_second
 // A drop that hasn't frozen. It waits in the cloud for its first `delay` ticks.
 pub data Water { drop: Drop, delay: Int, age: Int = 0 }
 
+pub fn Water.place_in_burst(self) -> Int { @delay / ticks_between_drops }
+
 // A burst as it was released. `pause` counts the ticks since the one before, until all was still.
 pub data Burst { aim: Aim, pause: Size }
 pub Burst is Json { is_saved = true }
