@@ -1,18 +1,37 @@
 // One tree's night, with a way back from each burst and each fresh start.
 import extra/undo
 import ./aim { Aim }
+import ./hint { Hint, Trial }
 import ./night { Burst, Happening, Night }
 import ./orchard { Kind }
 
 const undo_limit = 1000
 
-pub type Game { pub readonly kind: Kind, pub readonly night: Night, history: undo.History<Night> }
+// What has come of asking for a hint, since the last move.
+pub type Hinting = off | looking | shown(Hint) | no_way
+
+// What Undo goes back to.
+type Step { night: Night, is_hinted: Bool }
+
+pub type Game {
+  pub readonly kind: Kind,
+  pub readonly night: Night,
+  pub readonly is_hinted: Bool = false,
+  pub readonly hinting: Hinting = :off,
+  history: undo.History<Step>,
+}
   claim @history.max_steps > 0
+  // A hint keeps its word for as long as it shows, and none is seen for free.
+  claim if @hinting is :shown(it) { it.is_true_of(@night) and @is_hinted }
+  // An answer is about a tree at rest, and no search outlasts a snap or the last berry.
+  claim if @hinting is :shown(_) | :no_way { @night.is_still() }
+  claim @hinting is :off or @night.takes_more_rain()
 
 pub fn Game.new(kind: Kind) -> Game {
   claim result.kind == kind and result.night.bursts == 0 and not result.can_undo()
+  claim not result.is_hinted and result.hinting is :off
 
-  Game { kind, night: Night(kind.grow()), history: undo.History<Night>.new(max_steps: undo_limit) }
+  Game { kind, night: Night(kind.grow()), history: undo.History<Step>.new(max_steps: undo_limit) }
 }
 
 // Plays a night again from its log, and lets the last drops freeze. If the cloud refuses one of the
@@ -41,29 +60,44 @@ pub fn Game.resume(kind: Kind, log: [Burst]) -> Game {
 pub fn Game.tick(edit self) -> List<Happening> {
   claim @night.bursts == old @night.bursts and identical(@history, old @history)
   claim if (old @night).outcome() == :won { @night.outcome() == :won }
+  claim @is_hinted == old @is_hinted
 
-  @night.tick()
+  // Time ends a search only by a snap, or by sealing the last berry.
+  claim if @night.takes_more_rain() { identical(@hinting, old @hinting) }
+
+  if @night.is_still() { return [] }
+  happenings = @night.tick()
+  if @hinting is :looking and not @night.takes_more_rain() { @hinting = :off }
+  happenings
 }
 
+// Leaves nothing under way: no drop in the air, and no search or hint.
 pub fn Game.settle(edit self) {
   claim @night.water.is_empty() and @night.log == old @night.log
   claim @kind == old @kind and identical(@history, old @history)
+  claim @is_hinted == old @is_hinted and @hinting is :off
 
+  @hinting = :off
   @night.settle()
 }
 
 pub fn Game.release(edit self, from: Aim) -> Bool {
   claim result == (old @night).can_release()
   claim if result {
-    @night.bursts == old @night.bursts + 1 and @can_undo()
+    @night.bursts == old @night.bursts + 1 and @can_undo() and @hinting is :off
   } else {
     identical(self, old self)
   }
 
+  claim @is_hinted == old @is_hinted
+
   if not @night.can_release() { return false }
-  @history.record(@night)
+  @history.record(@step())
+  @hinting = :off
   @night.release(from)
 }
+
+fn Game.step(self) -> Step { Step { night: @night, is_hinted: @is_hinted } }
 
 pub fn Game.can_undo(self) -> Bool {
   claim if @night.outcome() == :won { not result }
@@ -82,26 +116,79 @@ pub fn Game.undo(edit self) {
   claim if (old self).can_undo() { @night.water.is_empty() }
   claim if @night.outcome() == :lost { not @can_undo() }
 
+  // It ends a search or a hint, but never takes back the price of one.
+  claim if (old self).can_undo() { @hinting is :off }
+  claim if old @is_hinted { @is_hinted }
+
   if not @can_undo() { return }
-  while @history.undo(edit @night) {
-    @night.settle()
-    if @night.outcome() != :lost { break }
+  @hinting = :off
+  var step = @step()
+  while @history.undo(edit step) {
+    step.night.settle()
+    if step.is_hinted { @is_hinted = true }
+    if step.night.outcome() != :lost { break }
   }
+
+  @night = step.night
 }
+
+pub fn Game.can_start_over(self) -> Bool { @night.bursts > 0 or @is_hinted }
 
 // Undo can reverse this, so that a slip of the finger doesn't cost an unfinished tree.
 pub fn Game.start_over(edit self) {
-  claim @kind == old @kind and @night.bursts == 0
+  claim @kind == old @kind and @night.bursts == 0 and not @is_hinted
 
   // An unfinished night can be brought back, and a won night can't.
-  claim if old @night.bursts > 0 { @can_undo() == ((old @night).outcome() != :won) }
-
-  // On a bare tree it forgets nothing, and adds no step to go back through.
-  claim if old @night.bursts == 0 { identical(@history, old @history) }
-
-  if @night.bursts > 0 {
-    if @night.outcome() == :won { @history.clear() } else { @history.record(@night) }
+  claim if old @night.bursts > 0 or old @is_hinted {
+    @can_undo() == ((old @night).outcome() != :won) and @hinting is :off
   }
 
+  // On a bare tree that's unhinted it forgets nothing, and adds no step to go back through.
+  claim if old @night.bursts == 0 and not old @is_hinted { identical(self, old self) }
+
+  if not @can_start_over() { return }
+  if @night.outcome() == :won { @history.clear() } else { @history.record(@step()) }
+  @hinting = :off
+  @is_hinted = false
   @night = Night(@kind.grow())
+}
+
+pub fn Game.ask_for_hint(edit self) {
+  // Asking is free, and changes no ice, count or Undo step.
+  claim identical(self, Game { ..old self, hinting: @hinting })
+
+  // It's on offer while the cloud has more to give. Asking again does nothing.
+  claim if old @hinting is :off and @night.takes_more_rain() {
+    @hinting is :looking
+  } else {
+    identical(self, old self)
+  }
+
+  if @hinting is :off and @night.takes_more_rain() { @hinting = :looking }
+}
+
+// The search waits until every drop has frozen and the tree is at rest.
+pub fn Game.is_ready_to_search(self) -> Bool { @hinting is :looking and @night.is_still() }
+
+// Ends the search with the best of its trials.
+pub fn Game.finish_search(edit self, trials: [Trial]) {
+  // A search changes no ice, count or Undo step, nor anything that the next burst depends on.
+  claim @kind == old @kind and identical(@night, old @night) and identical(@history, old @history)
+
+  // One that was cut short shows nothing, and only a hint that's shown has a price.
+  claim if (old self).is_ready_to_search() {
+    @hinting is :shown(_) | :no_way
+  } else {
+    identical(self, old self)
+  }
+
+  claim @is_hinted == (old @is_hinted or @hinting is :shown(_))
+
+  if not @is_ready_to_search() { return }
+  if hint.best(trials) is some(best) and Hint.of(@night, best.aim) is some(found) {
+    @is_hinted = true
+    @hinting = :shown(found)
+  } else {
+    @hinting = :no_way
+  }
 }

@@ -1,3 +1,5 @@
+import ./trails { Trails }
+
 fn pour(edit game: Game, x: aim.CloudX, ticks: Int = 1500) {
   expect game.release(Aim { x })
   for _ in 0..ticks { _ = game.tick() }
@@ -130,16 +132,17 @@ test "a night of any length is resumed whole, and Undo takes back its last 1,000
 }
 
 // The last two are runs of bursts, which reach endings that single ones seldom would.
-type Move = rain(Aim) | short_wait | long_wait | undo | start_over | flood | solve
+type Move = rain(Aim) | short_wait | long_wait | undo | start_over | hint | flood | solve
 type Moves = List<Move> where it.size <= 10
 
-// A game, and beside it a plain list of the nights that Undo should go back through.
-type Twins { game: Game, night: Night, earlier: List<Night> = [] }
+// A game, and beside it a plain list of the nights that Undo should go back through, each with
+// whether it was hinted.
+type Twins { game: Game, night: Night, is_hinted: Bool = false, earlier: List<(Night, Bool)> = [] }
 
 fn Twins.rain(edit self, from: Aim, ticks: Int) {
   before = copy @night
   is_released = @night.release(from)
-  if is_released { @earlier.push(before) }
+  if is_released { @earlier.push((before, @is_hinted)) }
   expect @game.release(from) == is_released
   @wait(ticks)
 }
@@ -151,8 +154,9 @@ fn Twins.wait(edit self, ticks: Int) {
 
 fn Twins.undo(edit self) {
   @game.undo()
-  while @earlier.pop() is some(before) {
+  while @earlier.pop() is some((before, was_hinted)) {
     @night = before
+    @is_hinted = @is_hinted or was_hinted
     @night.settle()
     if @night.outcome() != :lost { break }
   }
@@ -163,8 +167,20 @@ fn Twins.undo(edit self) {
 
 fn Twins.start_over(edit self) {
   @game.start_over()
-  if @night.bursts > 0 and @night.outcome() != :won { @earlier.push(@night) }
+  if (@night.bursts > 0 or @is_hinted) and @night.outcome() != :won {
+    @earlier.push((@night, @is_hinted))
+  }
+
   @night = Night(@game.kind.grow())
+  @is_hinted = false
+}
+
+// The plain night knows nothing of the search, so the two would part if that changed anything.
+fn Twins.hint(edit self) {
+  @game.ask_for_hint()
+  while not @night.is_still() { @wait(1) }
+  search(edit @game)
+  if @game.hinting is :shown(_) { @is_hinted = true }
 }
 
 test "Undo agrees with a plain list of nights, and always mends a snap" (
@@ -181,14 +197,123 @@ test "Undo agrees with a plain list of nights, and always mends a snap" (
       :long_wait => twins.wait(600)
       :undo => twins.undo()
       :start_over => twins.start_over()
+      :hint => twins.hint()
       :flood => for _ in 0..14 { twins.rain(Aim { x: 260 }, 46) }
       :solve => for x in crabapple_solution { twins.rain(Aim { x }, 1000) }
     }
 
     expect twins.game.kind == kind and twins.game.night == twins.night
     expect twins.game.can_undo() == not twins.earlier.is_empty()
+    expect twins.game.is_hinted == twins.is_hinted
   }
 
   twins.night.settle()
   expect Game.resume(kind, twins.game.night.log).night == twins.night
+}
+
+// A short search, of straight rain over each of the crabapple's berries.
+fn search(edit game: Game) {
+  game.ask_for_hint()
+  game.finish_search(hint.try_aims(game.night, [110, 450, 550].map(x => Aim { x })))
+}
+
+fn shown(game: Game) -> Hint {
+  if game.hinting is :shown(it) { it } else { panic("no hint") }
+}
+
+test "a search waits for the tree to rest, and then gives what it would have if asked later" {
+  var early = Game(:crabapple), late = Game(:crabapple)
+  pour(edit early, 452, ticks: 50)
+  search(edit early)
+  while not early.night.is_still() {
+    expect early.hinting == :looking and not early.is_ready_to_search() and not early.is_hinted
+    _ = early.tick()
+  }
+
+  expect early.is_ready_to_search()
+  pour(edit late, 452)
+  search(edit early)
+  search(edit late)
+  expect shown(early) == shown(late) and early.night == late.night
+}
+
+test "a snap or the last berry ends a search for free, and no other is on offer" {
+  var game = Game(:crabapple)
+  xs = each(List.filled(7, 250), crabapple_solution.map(x => x))
+  for x in xs[..xs.size - 1] { pour(edit game, x) }
+  pour(edit game, xs[xs.size - 1], ticks: 0)
+  game.ask_for_hint()
+  while game.night.takes_more_rain() {
+    expect game.hinting == :looking
+    _ = game.tick()
+  }
+
+  expect game.hinting == :off
+  game.settle()
+  search(edit game)
+  expect game.hinting == :off and not game.is_hinted
+}
+
+test "a search that finds nothing is free, and asking again does nothing until the next move" {
+  var game = Game(:crabapple)
+  game.ask_for_hint()
+  game.finish_search(hint.try_aims(game.night, [Aim { x: 20 }]))
+  search(edit game)
+  expect game.hinting == :no_way and not game.is_hinted and not game.can_start_over()
+  pour(edit game, 20)
+  search(edit game)
+  expect game.is_hinted
+}
+
+test "undoing a Start over makes the night hinted if either night was, even a bare one" {
+  (was_first_hinted, was_second_hinted) = (each(false, true), each(false, true))
+  var game = Game(:crabapple)
+  if not was_first_hinted or each(false, true) { pour(edit game, 452) }
+  if was_first_hinted { search(edit game) }
+  first = game.night
+  game.start_over()
+  expect not game.is_hinted and game.hinting == :off
+  if was_second_hinted { search(edit game) }
+  game.undo()
+  expect game.night == first and game.is_hinted == (was_first_hinted or was_second_hinted)
+}
+
+// Each side that has ice on it, found with no help from the search.
+fn iced_sides(night: Night) -> List<(Int, Int)> {
+  seats = night.burden.ice.filter_map(it => if it.seat is :berry(berry, side) {
+    (berry, side)
+  } else {
+    none
+  })
+
+  Set.of(seats).keys().sorted()
+}
+
+test "in play, tick by tick, a hint ices just its sides along its paths, and snaps nothing" (
+  kind: Kind,
+  earlier: [Aim; 5],
+  tried: [Aim; 6],
+) {
+  set_time_limit(180s)
+  var game = Game(kind)
+  for from in earlier {
+    _ = game.release(from)
+    for _ in 0..200 { _ = game.tick() }
+  }
+
+  game.ask_for_hint()
+  while not game.night.is_still() { _ = game.tick() }
+  before = game.night
+  game.finish_search(hint.try_aims(before, tried))
+  :shown(promise) = copy game.hinting else return
+  expect game.night == before and game.release(promise.aim)
+  var trails = Trails.of_last_burst(game.night)
+  while not game.night.is_still() {
+    _ = game.tick()
+    trails.follow(game.night)
+  }
+
+  expect game.night.outcome() != :lost and trails.paths == promise.paths
+  expect iced_sides(game.night)
+    == (iced_sides(before) + promise.sides.map(it => (it.berry, it.side))).sorted()
 }

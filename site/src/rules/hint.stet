@@ -2,6 +2,8 @@
 import ./aim { Aim }
 import ./coat
 import ./night { Night }
+import ./trails { Trails }
+import ./vector { Vector }
 
 const slants: List<aim.Slant> = [-36, -18, 0, 18, 36]
 const spacing = 10
@@ -92,4 +94,34 @@ pub fn best(trials: [Trial]) -> Trial? {
 
   useful = trials.filter(it => it.gain > 0)
   useful.min_by(it => (-it.gain, it.aim.slant.abs(), it.aim.x, it.aim.slant))
+}
+
+// A burst to suggest, with the sides that it will ice and the path of each of its drops.
+pub data Hint { aim: Aim, sides: List<Side>, paths: List<List<Vector>> }
+
+// Whether this burst, left to freeze, ices just these sides and snaps nothing.
+pub spec fn Hint.is_true_of(self, night: Night) -> Bool {
+  after(night, @aim).burden.snapped.is_empty() and are_newly_iced(@sides, night, after(night, @aim))
+}
+
+// The aim is tried afresh, so a hint is true even if the search was of some other night.
+pub fn Hint.of(night: Night, from: Aim) -> Hint? {
+  claim if result is some(it) { it.aim == from and it.is_true_of(night) and it.sides.size > 0 }
+  claim (result is none) == ((sides_iced(night, from)?.size else 0) == 0)
+
+  sides = try sides_iced(night, from)
+  if sides.is_empty() { return none }
+  Hint { aim: from, sides, paths: paths_of(night, from) }
+}
+
+fn paths_of(night: Night, from: Aim) -> List<List<Vector>> {
+  var future = night
+  if not future.release(from) { return [] }
+  var trails = Trails.of_last_burst(future)
+  while not future.water.is_empty() {
+    _ = future.tick()
+    trails.follow(future)
+  }
+
+  trails.paths
 }
