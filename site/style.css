@@ -11,6 +11,7 @@
   --edge: rgb(190 215 255 / 0.2);
   --ice: #a9e0ff;
   --gold: #ffc35c;
+  --hint: #9dffc8;
 }
 
 body { margin: 0; background: #0d1840; }
@@ -73,6 +74,7 @@ h2 { font-family: var(--font-heading); font-size: 1.25rem; font-weight: 400; }
   font-variant-numeric: tabular-nums;
 }
 .score p, .score dt { color: var(--soft-ink); }
+.hinted { color: var(--hint); }
 
 .berries { display: grid; gap: 4px; }
 .berries ul { display: flex; gap: 5px; list-style: none; }

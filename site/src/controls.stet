@@ -100,7 +100,7 @@ pub view Buttons() {
     <button disabled={not play.can_undo} on.click={run(:undo)}>
       <Icon name={icons.undo_2}/>"Undo"
     </button>
-    <button disabled={play.night.bursts == 0} on.click={run(:start_over)}>
+    <button disabled={not play.can_start_over} on.click={run(:start_over)}>
       <Icon name={icons.refresh_cw}/>"Start over"
     </button>
     <button aria-pressed={play.shows_all_limits} on.click={run(:limits)}>

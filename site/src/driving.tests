@@ -52,3 +52,20 @@ pub fn glaze_crabapple(tab: BrowserTab) { rain_at(tab, crabapple_solution) }
 pub fn painted_at(tab: BrowserTab, at: Vector) -> TestColor {
   tab.color_at(css("#scene"), 300.0 + at.x, at.y)
 }
+
+pub fn reload(tab: BrowserTab) {
+  tab.reload()
+  tab.set_frame_rate(4)
+  wait(250ms)
+}
+
+// What a tree's card in Trees says under its name.
+pub fn card(tab: BrowserTab, kind: Kind) -> List<Text> {
+  tab.click("Trees")
+  lines = tab.texts(css(".trees button:nth-child({Int(kind) + 1}) small"))
+  tab.click("Close")
+  wait(1s)
+  lines
+}
+
+pub fn score_line(tab: BrowserTab) -> Text { tab.texts(css(".title p")).join(" ") }

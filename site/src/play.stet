@@ -3,7 +3,7 @@ import ./notes
 import ./paint/sparks { Spark }
 import ./rules/aim { Aim }
 import ./rules/course { tick_seconds }
-import ./rules/game { Game }
+import ./rules/game { Game, Kept }
 import ./rules/grip { Grip }
 import ./rules/grove { Grove }
 import ./rules/orchard { Kind }
@@ -21,6 +21,8 @@ pub live kind = @game.kind
 pub live night = @game.night
 pub live outcome = @game.night.outcome()
 pub live can_undo = @game.can_undo()
+pub live can_start_over = @game.can_start_over()
+pub live is_hinted = @game.is_hinted
 
 pub var aim = Aim {}
 pub var shows_all_limits = false
@@ -58,17 +60,17 @@ pub fn look_over_trees() {
 
 // How far a tree is, if it's half done. A night isn't over until its sunrise has been seen.
 pub fn progress(tree: Kind) -> Text? {
-  if tree != @kind { return @grove.games.get(tree)?.night.progress() }
-  if @outcome == :won { none } else { @night.progress() }
+  if tree != @kind { return @grove.games.get(tree)?.progress() }
+  if @outcome == :won { none } else { @game.progress() }
 }
 
 // Only a move that changes the night is saved, so an idle tab never overwrites another's play.
 fn make_move(move: fn(edit Game)) {
-  before = copy @game.night.log
+  before = @game.kept()
   move(edit @game)
-  if @game.night.log == before { return }
-  @trails = Trails()
-  saved.keep_night(@kind, @game.night.log)
+  if @game.kept() == before { return }
+  if @game.night.log != before.log { @trails = Trails() }
+  saved.keep_night(@kind, @game.kept())
   saved.keep_tree(@kind)
 }
 
@@ -99,7 +101,7 @@ task greet_the_sun {
   restart on @kind
 
   // If storage is full, the night makes room for the score.
-  saved.keep_night(@kind, [])
+  saved.keep_night(@kind, Kept {})
   saved.keep_tree(none)
   saved.add_record(@kind, @night.bursts)
   sound.play(notes.sunrise())

@@ -1,6 +1,7 @@
 // What the browser keeps between visits.
-import json
+import json { Json }
 import storage
+import ./rules/game { Kept }
 import ./rules/night { Burst }
 import ./rules/orchard { Kind }
 import ./rules/records { Records }
@@ -14,19 +15,33 @@ pub fn add_record(kind: Kind, bursts: Int) { @slot.change(it => it.add(kind, bur
 fn night_key(kind: Kind) -> Text { "night/{kind.name}" }
 
 // The nights that storage had no room for.
-var unsaved = Map<Kind, List<Burst>>()
+var unsaved = Map<Kind, Kept>()
+
+// An unhinted night is saved as its plain log, as all were before there were hints. The mark goes
+// in the same text as the log, so that full storage can't save one without the other.
+data HintedLog { hinted: List<Burst> }
+HintedLog is Json { is_saved = true }
 
 // This is empty if nothing is kept, or if it can't be read.
-pub fn night(kind: Kind) -> List<Burst> {
-  if @unsaved.get(kind) is some(log) { return log }
-  text = Storage.get(:local, night_key(kind)) else return []
-  json.try_decode<List<Burst>>(text) else []
+pub fn night(kind: Kind) -> Kept {
+  if @unsaved.get(kind) is some(kept) { return kept }
+  text = Storage.get(:local, night_key(kind)) else return Kept {}
+  if json.try_decode<HintedLog>(text) is some(it) {
+    return Kept { log: it.hinted, is_hinted: true }
+  }
+
+  Kept { log: json.try_decode<List<Burst>>(text) else [] }
 }
 
-pub fn keep_night(kind: Kind, log: List<Burst>) {
-  text = json.encode(log)
-  is_saved = Storage.set(:local, night_key(kind), if log.is_empty() { none } else { text })
-  if is_saved { _ = @unsaved.swap_remove(kind) } else { @unsaved[kind] = log }
+pub fn keep_night(kind: Kind, kept: Kept) {
+  text = if kept.is_hinted {
+    json.encode(HintedLog { hinted: kept.log })
+  } else {
+    json.encode(kept.log)
+  }
+
+  is_saved = Storage.set(:local, night_key(kind), if kept == Kept {} { none } else { text })
+  if is_saved { _ = @unsaved.swap_remove(kind) } else { @unsaved[kind] = kept }
 }
 
 const tree_key = "tree"

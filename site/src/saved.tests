@@ -1,5 +1,7 @@
 import test_tabs { BrowserTab, css, role, wait }
-import ./driving { choose, click_at, drops, glaze_crabapple, open_game, rain_at }
+import ./driving {
+  card, choose, click_at, drops, glaze_crabapple, open_game, rain_at, reload, score_line,
+}
 import ./rules/aim { Aim }
 
 with test_tabs
@@ -8,21 +10,6 @@ with test_tabs
 fn standing(tab: BrowserTab) -> Text {
   parts = tab.texts(css(".score :is(h2, p)"))
   "{parts[0]}, {parts[1].cut_text(" · ").0}, {parts[2]}"
-}
-
-fn reload(tab: BrowserTab) {
-  tab.reload()
-  tab.set_frame_rate(4)
-  wait(250ms)
-}
-
-// What a tree's card in Trees says under its name.
-fn card(tab: BrowserTab, kind: Kind) -> List<Text> {
-  tab.click("Trees")
-  lines = tab.texts(css(".trees button:nth-child({Int(kind) + 1}) small"))
-  tab.click("Close")
-  wait(1s)
-  lines
 }
 
 test "a half-done tree outlasts a reload, and can be taken back and played on to the sunrise" {
@@ -231,4 +218,37 @@ test "each tab reloads on its own tree, and a new one opens on the tree that was
   reload(second)
   expect standing(second).starts_with("Old red elder")
     and standing(open_game()).starts_with("Rowan")
+}
+
+const log_of_452 = `[{"aim":{"x":452,"slant":0},"pause":0}]`
+
+test "a night from before there were hints opens unhinted, and a hinted one opens hinted" {
+  set_time_limit(120s)
+  (text, line, progress) = each(
+    (log_of_452, "1 burst · par 6", "1 of 3 sealed"),
+    (`{"hinted":` + log_of_452 + "}", "1 burst · par 6 · hinted", "1 of 3 sealed · hinted"),
+    (`{"hinted":[]}`, "0 bursts · par 6 · hinted", "0 of 3 sealed · hinted"),
+  )
+  tab = open_game()
+  tab.store(:local, "night/crabapple", text)
+  reload(tab)
+  expect score_line(tab) == line and card(tab, :crabapple)[1] == progress
+  choose(tab, :rowan)
+  expect score_line(tab) == "0 bursts · par 8" and card(tab, :crabapple)[1] == progress
+  choose(tab, :crabapple)
+  tab.click("Start over")
+  expect score_line(tab) == "0 bursts · par 6" and tab.stored(:local, "night/crabapple") is none
+  expect tab.is_disabled("Start over")
+  tab.click("Undo")
+  expect score_line(tab) == line and tab.stored(:local, "night/crabapple") == text
+}
+
+test "a waiting night is found hinted if another tab has had a hint on it" {
+  set_time_limit(120s)
+  tab = open_game()
+  rain_at(tab, [452.0])
+  choose(tab, :rowan)
+  tab.store(:local, "night/crabapple", `{"hinted":` + log_of_452 + "}")
+  choose(tab, :crabapple)
+  expect score_line(tab) == "1 burst · par 6 · hinted"
 }

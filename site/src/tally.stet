@@ -8,7 +8,10 @@ pub view Score() {
   <section class="score" aria-label="Tonight's tree">
     <div class="title">
       <h2>{play.kind.title}</h2>
-      <p>"{play.night.bursts.with_noun("burst", "bursts")} · par {play.kind.par}"</p>
+      <p>
+        "{play.night.bursts.with_noun("burst", "bursts")} · par {play.kind.par}"
+        if play.is_hinted { " · " <span class="hinted">"hinted"</span> }
+      </p>
     </div>
     <Berries/>
     <Strain/>

@@ -34,23 +34,30 @@ pub fn Game.new(kind: Kind) -> Game {
   Game { kind, night: Night(kind.grow()), history: undo.History<Step>.new(max_steps: undo_limit) }
 }
 
+// All that has to be kept of a night, to come back to it.
+pub data Kept { log: List<Burst> = [], is_hinted: Bool = false }
+
+pub fn Game.kept(self) -> Kept { Kept { log: @night.log, is_hinted: @is_hinted } }
+
 // Plays a night again from its log, and lets the last drops freeze. If the cloud refuses one of the
 // bursts, then it isn't this tree's log, and the tree is left bare.
-pub fn Game.resume(kind: Kind, log: [Burst]) -> Game {
+pub fn Game.resume(kind: Kind, kept: Kept) -> Game {
   claim result.kind == kind and result.night.water.is_empty()
+  claim result.is_hinted == kept.is_hinted and result.hinting is :off
 
   // The night has all of the bursts, in order, or else none of them.
-  claim result.night.bursts == 0 or result.night.log.map(it => it.aim) == log.map(it => it.aim)
+  claim result.night.bursts == 0 or result.night.log.map(it => it.aim) == kept.log.map(it => it.aim)
   claim if result.night.bursts > 0 { result.can_undo() == (result.night.outcome() != :won) }
 
-  var game = Game(kind)
-  for burst in log {
+  bare = Game { ..Game(kind), is_hinted: kept.is_hinted }
+  var game = bare
+  for burst in kept.log {
     for _ in 0..burst.pause {
       if game.night.is_still() { break }
       _ = game.tick()
     }
 
-    if not game.release(burst.aim) { return Game(kind) }
+    if not game.release(burst.aim) { return bare }
   }
 
   game.settle()
@@ -130,6 +137,12 @@ pub fn Game.undo(edit self) {
   }
 
   @night = step.night
+}
+
+// How far the night has got, once it has begun or been hinted.
+pub fn Game.progress(self) -> Text? {
+  if not @can_start_over() { return none }
+  if @is_hinted { "{@night.progress()} · hinted" } else { @night.progress() }
 }
 
 pub fn Game.can_start_over(self) -> Bool { @night.bursts > 0 or @is_hinted }

@@ -91,7 +91,7 @@ test "a resumed night has every drop frozen where it would have been, and goes o
     pour(edit game, x, ticks: ticks)
   }
 
-  var resumed = Game.resume(kind, game.night.log)
+  var resumed = Game.resume(kind, game.kept())
   expect not game.night.water.is_empty()
   for _ in 0..1500 { _ = game.tick() }
   expect resumed.night == game.night
@@ -109,19 +109,19 @@ test "a resumed night has every drop frozen where it would have been, and goes o
 
 test "a log that couldn't have been played leaves the tree bare" {
   (x, count, pause) = each((250, 2, 44), (250, 8, 1500))
-  game = Game.resume(:crabapple, List.filled(count, Burst { aim: Aim { x }, pause }))
+  game = Game.resume(:crabapple, Kept { log: List.filled(count, Burst { aim: Aim { x }, pause }) })
   expect game.night == Game(:crabapple).night and not game.can_undo()
 }
 
 test "the longest pause in a log takes no longer than the tree needs to come to rest" {
   log = List.filled(2, Burst { aim: Aim {}, pause: 1 << 50 })
-  expect Game.resume(:crabapple, log).night.bursts == 2
+  expect Game.resume(:crabapple, Kept { log }).night.bursts == 2
 }
 
 test "a night of any length is resumed whole, and Undo takes back its last 1,000 bursts" {
   set_time_limit(180s)
   miss = Burst { aim: Aim { x: 20, slant: -40 }, pause: 45 }
-  var game = Game.resume(:crabapple, List.filled(1002, miss)), steps = 0
+  var game = Game.resume(:crabapple, Kept { log: List.filled(1002, miss) }), steps = 0
   expect game.night.ground.size == 10_020
   while game.can_undo() {
     game.undo()
@@ -208,7 +208,8 @@ test "Undo agrees with a plain list of nights, and always mends a snap" (
   }
 
   twins.night.settle()
-  expect Game.resume(kind, twins.game.night.log).night == twins.night
+  resumed = Game.resume(kind, twins.game.kept())
+  expect resumed.night == twins.night and resumed.is_hinted == twins.is_hinted
 }
 
 // A short search, of straight rain over each of the crabapple's berries.

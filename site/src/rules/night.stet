@@ -115,9 +115,7 @@ pub fn Night.outcome(self) -> Outcome {
   if @water.is_empty() and @is_glazed() { :won } else { :playing }
 }
 
-// How far the night has got, once it has begun.
-pub fn Night.progress(self) -> Text? {
-  if @bursts == 0 { return none }
+pub fn Night.progress(self) -> Text {
   if @outcome() == :lost { "Snapped" } else { "{@sealed_count()} of {@tree.berries.size} sealed" }
 }
 
