@@ -3,7 +3,6 @@ import icons { Icon }
 import ./controls
 import ./play
 import ./rules/aim { burst_size }
-import ./rules/records
 import ./rules/strain
 import ./tally
 
@@ -43,8 +42,12 @@ fn hint() -> Text {
 view Sunrise() {
   bursts = play.night.bursts.with_noun("burst", "bursts")
 
-  <h2>"Sunrise"<tally.Stars count={records.stars(play.kind, play.night.bursts)}/></h2>
-  <p>"You glazed every berry in {bursts}, and the tree is whole."</p>
+  <h2>"Sunrise"<tally.Stars count={play.stars}/></h2>
+  if play.is_hinted {
+    <p>"You glazed every berry in {bursts}. Hints were used."</p>
+  } else {
+    <p>"You glazed every berry in {bursts}, and the tree is whole."</p>
+  }
   <div class="choices">
     if play.kind.next() is some(next) {
       <button class="primary" on.click={play.choose(next)}>

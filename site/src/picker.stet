@@ -34,6 +34,7 @@ pub view Picker(on.close) {
 
 view Choice(kind: Kind, on.choose) {
   live best = saved.records.best(kind)
+  live is_glazed = saved.records.is_glazed(kind)
 
   <button
     class="plain"
@@ -42,19 +43,19 @@ view Choice(kind: Kind, on.choose) {
     on.click={on.choose()}
   >
     <canvas
-      key={@best is none}
+      key={@is_glazed}
       width={portrait.width}
       height={portrait.height}
       aria-hidden="true"
-      on.mount={
-        if element.get_context("2d") is some(pen) { portrait.paint(pen, kind, @best is not none) }
-      }
+      on.mount={if element.get_context("2d") is some(pen) { portrait.paint(pen, kind, @is_glazed) }}
     ></canvas>
     <b>{kind.title}</b>
     if @best is some(bursts) {
       <small>
         <tally.Stars count={records.stars(kind, bursts)}/>"Best {bursts} · par {kind.par}"
       </small>
+    } else if @is_glazed {
+      <small><tally.Stars count={records.hinted_stars}/>"Glazed with hints"</small>
     } else {
       <small>"{kind.berry_count()} berries · par {kind.par}"</small>
     }

@@ -1,5 +1,5 @@
 import test_tabs { css, role }
-import ./driving { choose, click_at, drops, let_freeze, open_game }
+import ./driving { card, choose, click_at, drops, glaze_crabapple, let_freeze, open_game, reload }
 
 with test_tabs
 
@@ -50,4 +50,24 @@ test "records that can't be read are no obstacle to playing" {
   tab.store(:local, "records", "[oops")
   tab.reload()
   expect tab.texts(css(".score h2")) == ["Crabapple"]
+}
+
+test "a hinted win earns one star and counts as glazed, but sets no best score and changes none" {
+  set_time_limit(180s)
+  (before, words, stars) = each(
+    (`{"fewest_bursts":{}}`, "Glazed with hints", 1),
+    (`{"fewest_bursts":{"crabapple":8}}`, "Best 8 · par 6", 2),
+  )
+  tab = open_game()
+  tab.store(:local, "records", before)
+  tab.store(:local, "night/crabapple", `{"hinted":[]}`)
+  tab.store(:tab, "tree", "crabapple")
+  reload(tab)
+  glaze_crabapple(tab)
+  expect tab.texts(css(".advice p")) == ["You glazed every berry in 5 bursts. Hints were used."]
+  expect tab.is_visible(role(:img, "1 of 3 stars")) and card(tab, :crabapple) == [words]
+  reload(tab)
+  expect tab.texts(css(".score h2")) == ["Rowan"] and card(tab, :crabapple) == [words]
+  tab.click("Trees")
+  expect tab.count(css(".trees .earned")) == stars
 }

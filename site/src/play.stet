@@ -7,6 +7,7 @@ import ./rules/game { Game, Kept }
 import ./rules/grip { Grip }
 import ./rules/grove { Grove }
 import ./rules/orchard { Kind }
+import ./rules/records
 import ./rules/trails { Trails }
 import ./rules/vector { Vector }
 import ./saved
@@ -23,6 +24,7 @@ pub live outcome = @game.night.outcome()
 pub live can_undo = @game.can_undo()
 pub live can_start_over = @game.can_start_over()
 pub live is_hinted = @game.is_hinted
+pub live stars = records.stars_for(@game)
 
 pub var aim = Aim {}
 pub var shows_all_limits = false
@@ -103,7 +105,7 @@ task greet_the_sun {
   // If storage is full, the night makes room for the score.
   saved.keep_night(@kind, Kept {})
   saved.keep_tree(none)
-  saved.add_record(@kind, @night.bursts)
+  saved.add_record(@game)
   sound.play(notes.sunrise())
 }
 

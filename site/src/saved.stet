@@ -1,7 +1,7 @@
 // What the browser keeps between visits.
 import json { Json }
 import storage
-import ./rules/game { Kept }
+import ./rules/game { Game, Kept }
 import ./rules/night { Burst }
 import ./rules/orchard { Kind }
 import ./rules/records { Records }
@@ -9,7 +9,7 @@ import ./rules/records { Records }
 live slot = storage.slot("records", Records {})
 pub live records = @slot.value
 
-pub fn add_record(kind: Kind, bursts: Int) { @slot.change(it => it.add(kind, bursts)) }
+pub fn add_record(won: Game) { @slot.change(it => it.add(won)) }
 
 // Each tree's night has a key of its own, so that one that's spoiled costs no other.
 fn night_key(kind: Kind) -> Text { "night/{kind.name}" }
