@@ -106,6 +106,9 @@ h2 { font-family: var(--font-heading); font-size: 1.25rem; font-weight: 400; }
 .advice h2 { display: flex; align-items: center; justify-content: space-between; }
 .advice.won { border-color: var(--gold); }
 .advice.won .primary { background: var(--gold); color: #2a1800; }
+.advice.hint { border-color: var(--hint); }
+.advice.hint .primary { background: var(--hint); color: #032615; }
+.advice progress { width: 100%; }
 
 .stars { display: inline-flex; gap: 0.1em; color: rgb(185 200 236 / 0.5); }
 .stars span { display: flex; }
@@ -113,7 +116,7 @@ h2 { font-family: var(--font-heading); font-size: 1.25rem; font-weight: 400; }
 .stars .earned svg { color: var(--gold); fill: var(--gold); }
 
 /* The controls */
-nav { display: grid; grid-template-columns: repeat(3, 1fr); gap: 6px; margin-top: auto; }
+nav { display: grid; grid-template-columns: repeat(4, 1fr); gap: 6px; margin-top: auto; }
 
 nav button {
   flex-direction: column;
@@ -192,8 +195,8 @@ dialog.help { width: min(620px, 100vw - 24px); max-width: none; }
   .berries ul { gap: 2px; }
   .berries svg { width: 25px; height: 25px; }
   .advice { gap: 4px; padding: 9px 14px; }
-  nav { grid-template-columns: repeat(6, auto); gap: 3px; }
-  nav button { padding-inline: 3px; font-size: 0.68rem; border-radius: 10px; }
+  nav { grid-template-columns: repeat(7, auto); gap: 3px; }
+  nav button { padding-inline: 2px; font-size: 0.68rem; border-radius: 10px; }
 }
 
 /* A phone on its side has no room for the title, and what's left may have to scroll. */
@@ -235,9 +238,10 @@ dialog.help { width: min(620px, 100vw - 24px); max-width: none; }
 
   .advice { flex: 1; align-content: center; gap: 2px 10px; padding: 8px 12px; font-size: 0.85rem; }
   .advice:not(.playing) { grid-template: "heading choices" "words choices" / 1fr auto; }
+  .advice.hint { grid-template: "words choices" / 1fr auto; align-items: center; }
   .advice h2 { justify-content: start; gap: 10px; }
   .choices { grid-area: choices; align-self: center; margin: 0; }
-  nav { grid-template-columns: repeat(6, 1fr); gap: 4px; margin: 0; }
+  nav { grid-template-columns: repeat(7, 1fr); gap: 4px; margin: 0; }
   nav button { font-size: 0.68rem; }
 }
 

@@ -1,22 +1,41 @@
-// What the page has to say: a hint while there's play, and then how the night ended.
+// What the page has to say: a tip or a hint while there's play, and then how the night ended.
 import icons { Icon }
 import ./controls
 import ./play
 import ./rules/aim { burst_size }
+import ./rules/hint
 import ./rules/strain
+import ./search
 import ./tally
 
 pub view Advice() {
-  <section class="advice {play.outcome.name}" role="status">
+  <section class="advice {play.outcome.name}" class.hint={play.hinting is :shown(_)} role="status">
     match play.outcome {
       :lost => <Snapped/>
       :won => <Sunrise/>
-      :playing => <p>{hint()}</p>
+      :playing => <Guidance/>
     }
   </section>
 }
 
-fn hint() -> Text {
+view Guidance() {
+  match play.hinting {
+    :off => <p>{tip()}</p>
+    :looking => {
+      <p>"Looking for a way…"</p>
+      <progress aria-label="Aims tried" max={hint.aims.size} value={search.tried}></progress>
+    }
+    :no_way => <p>"I found no safe burst that ices a berry. Try Undo."</p>
+    :shown(found) => {
+      <p>"This burst ices {found.sides.size.with_noun("more side", "more sides")}, and snaps nothing."</p>
+      <div class="choices">
+        <button class="primary" on.click={controls.run(:follow_hint)}>"Rain here"</button>
+      </div>
+    }
+  }
+}
+
+fn tip() -> Text {
   night = play.night
   if night.is_glazed() {
     return "Every berry is sealed. Now the last drops have to freeze…"

@@ -1,6 +1,6 @@
 import test_tabs { BrowserTab, css, role, wait }
 import ./driving {
-  click_at, crabapple_solution, drops, glaze_crabapple, let_freeze, open_game, painted_at, rain_at,
+  advice, click_at, crabapple_solution, drops, glaze_crabapple, let_freeze, open_game, painted_at, rain_at,
 }
 import ./rules/vector { xy }
 
@@ -104,8 +104,6 @@ test "no score is saved until the last drop has frozen" {
 }
 
 const let_it_freeze = "Let the rain freeze. The tags don't count falling drops."
-
-fn advice(tab: BrowserTab) -> Text { tab.texts(css(".advice p")).join(" ") }
 
 test "the advice says that tags don't count falling drops, just while more than ten are" {
   set_time_limit(120s)

@@ -16,6 +16,8 @@ pub type Action =
   | cancel
   | undo
   | start_over
+  | hint
+  | follow_hint
   | limits
   | trees
   | sound
@@ -30,6 +32,8 @@ pub const commands: List<Command<Action>> = [
   Command { id: :cancel, label: "Cancel a drag", keys: "escape" },
   Command { id: :undo, label: "Undo", keys: "z" },
   Command { id: :start_over, label: "Start over", keys: "r" },
+  Command { id: :hint, label: "Hint", keys: "h" },
+  Command { id: :follow_hint, label: "Rain as the hint shows", keys: "enter" },
   Command { id: :limits, label: "Show every limit", keys: "l" },
   Command { id: :trees, label: "Choose a tree", keys: "t" },
   Command { id: :sound, label: "Sound on or off", keys: "m" },
@@ -71,6 +75,8 @@ pub fn run(action: Action) {
     :cancel => play.drop_grip()
     :undo => play.undo()
     :start_over => play.start_over()
+    :hint => play.ask_for_hint()
+    :follow_hint => play.follow_hint()
     :limits => play.toggle_limits()
     :trees => {
       play.look_over_trees()
@@ -87,10 +93,10 @@ fn steer(x: Int, slant: Int) {
   Window.focus("stage")
 }
 
-// Space is left to a button that has the focus. Only steering repeats while a key is held, since a
+// Space and Enter are left to a button that has the focus. Only steering repeats while a key is held, since a
 // stream of bursts would soon snap something.
 pub fn press(key: KeyEvent) {
-  available = commands.filter(command => command.id != :rain or key.target_is_self)
+  available = commands.filter(command => command.id is not :rain | :follow_hint or key.target_is_self)
   action = @listener.press(key, available) else return
   if not key.repeat or action is :left | :right | :slant_left | :slant_right { run(action) }
 }
@@ -102,6 +108,9 @@ pub view Buttons() {
     </button>
     <button disabled={not play.can_start_over} on.click={run(:start_over)}>
       <Icon name={icons.refresh_cw}/>"Start over"
+    </button>
+    <button disabled={not play.night.takes_more_rain()} on.click={run(:hint)}>
+      <Icon name={icons.lightbulb}/>"Hint"
     </button>
     <button aria-pressed={play.shows_all_limits} on.click={run(:limits)}>
       <Icon name={icons.weight}/>"Limits"

@@ -69,3 +69,24 @@ pub fn card(tab: BrowserTab, kind: Kind) -> List<Text> {
 }
 
 pub fn score_line(tab: BrowserTab) -> Text { tab.texts(css(".title p")).join(" ") }
+
+pub fn advice(tab: BrowserTab) -> Text { tab.texts(css(".advice p")).join(" ") }
+
+pub const looking = "Looking for a way…"
+
+// Returns the advice that the search ends with.
+pub fn await_answer(tab: BrowserTab) -> Text {
+  while advice(tab) == looking { wait(250ms) }
+  advice(tab)
+}
+
+pub fn ask(tab: BrowserTab) -> Text {
+  tab.click("Hint")
+  await_answer(tab)
+}
+
+pub fn follow_hint(tab: BrowserTab) {
+  tab.click("Rain here")
+  let_freeze(tab)
+  wait(2s)
+}

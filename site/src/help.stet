@@ -37,6 +37,12 @@ pub view Help(on.close) {
         "drops, so let the rain freeze before you trust them."
       </li>
       <li>
+        <b>"Stuck? "</b>
+        "Hint looks for the safe burst that ices the most of the berries, and Rain here releases it. "
+        "Once you've seen a hint, used or not, the night is hinted: it earns one star, and no best "
+        "score. Undo doesn't change that, but Start over begins an unhinted night."
+      </li>
+      <li>
         <b>"See the sunrise. "</b>
         "Finish in par for three stars. Undo costs nothing, and a half-done tree waits in Trees."
       </li>

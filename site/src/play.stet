@@ -11,6 +11,7 @@ import ./rules/records
 import ./rules/trails { Trails }
 import ./rules/vector { Vector }
 import ./saved
+import ./search
 import ./sound
 
 const sunrise_seconds = 6.0
@@ -23,6 +24,7 @@ pub live night = @game.night
 pub live outcome = @game.night.outcome()
 pub live can_undo = @game.can_undo()
 pub live can_start_over = @game.can_start_over()
+pub live hinting = @game.hinting
 pub live is_hinted = @game.is_hinted
 pub live stars = records.stars_for(@game)
 
@@ -109,11 +111,26 @@ task greet_the_sun {
   sound.play(notes.sunrise())
 }
 
-pub fn release() {
+pub fn release() { release_from(copy @aim) }
+
+fn release_from(from: Aim) {
   sound.wake()
   if not @night.can_release() { return }
-  make_move(it => _ = it.release(@aim))
+  make_move(it => _ = it.release(from))
   @trails = Trails.of_last_burst(@night)
+}
+
+pub fn ask_for_hint() { @game.ask_for_hint() }
+
+task look_for_a_way {
+  run while @game.is_ready_to_search()
+
+  trials = await search.run(@night)
+  make_move(it => it.finish_search(trials))
+}
+
+pub fn follow_hint() {
+  if @game.hinting is :shown(hint) { release_from(hint.aim) }
 }
 
 pub fn toggle_limits() { @shows_all_limits = not @shows_all_limits }
