@@ -27,7 +27,9 @@ view Guidance() {
     }
     :no_way => <p>"I found no safe burst that ices a berry. Try Undo."</p>
     :shown(found) => {
-      <p>"This burst ices {found.sides.size.with_noun("more side", "more sides")}, and snaps nothing."</p>
+      <p>
+        "This burst ices {found.sides.size.with_noun("more side", "more sides")}, and snaps nothing."
+      </p>
       <div class="choices">
         <button class="primary" on.click={controls.run(:follow_hint)}>"Rain here"</button>
       </div>

@@ -1,6 +1,7 @@
 import test_tabs { BrowserTab, css, role, wait }
 import ./driving {
-  advice, click_at, crabapple_solution, drops, glaze_crabapple, let_freeze, open_game, painted_at, rain_at,
+  advice, click_at, crabapple_solution, drops, glaze_crabapple, let_freeze, open_game, painted_at,
+  rain_at,
 }
 import ./rules/vector { xy }
 

@@ -93,10 +93,11 @@ fn steer(x: Int, slant: Int) {
   Window.focus("stage")
 }
 
-// Space and Enter are left to a button that has the focus. Only steering repeats while a key is held, since a
-// stream of bursts would soon snap something.
+// Space and Enter are left to a button that has the focus. Only steering repeats while a key is
+// held, since a stream of bursts would soon snap something.
 pub fn press(key: KeyEvent) {
-  available = commands.filter(command => command.id is not :rain | :follow_hint or key.target_is_self)
+  available =
+    commands.filter(command => command.id is not :rain | :follow_hint or key.target_is_self)
   action = @listener.press(key, available) else return
   if not key.repeat or action is :left | :right | :slant_left | :slant_right { run(action) }
 }

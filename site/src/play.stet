@@ -25,6 +25,7 @@ pub live outcome = @game.night.outcome()
 pub live can_undo = @game.can_undo()
 pub live can_start_over = @game.can_start_over()
 pub live hinting = @game.hinting
+pub live hint = if @hinting is :shown(it) { it } else { none }
 pub live is_hinted = @game.is_hinted
 pub live stars = records.stars_for(@game)
 
@@ -130,7 +131,7 @@ task look_for_a_way {
 }
 
 pub fn follow_hint() {
-  if @game.hinting is :shown(hint) { release_from(hint.aim) }
+  if @hint is some(hint) { release_from(hint.aim) }
 }
 
 pub fn toggle_limits() { @shows_all_limits = not @shows_all_limits }

@@ -81,6 +81,7 @@ fn paint_scene(pen: Pen, lens: Camera, light: Light, seconds: F64) {
     night: play.night,
     sparks: play.sparks,
     trails: play.trails.paths,
+    hint: play.hint,
     aim: play.aim,
     light,
     shows_all_limits: play.shows_all_limits,

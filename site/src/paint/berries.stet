@@ -1,12 +1,13 @@
 // Paints the berries, and the ice that's closing round them.
 import browser
 import ../rules/coat
+import ../rules/hint { Side }
 import ../rules/night { Night }
 import ../rules/tree { berry_radius }
 import ../rules/vector { Vector, xy }
 import ./brush { Pen }
 import ./ice
-import ./light { Light, rgb }
+import ./light { Light, hint_color, rgb }
 
 pub fn paint(pen: Pen, night: Night, light: Light) {
   for index, berry in night.tree.berries {
@@ -36,6 +37,20 @@ fn beads(pen: Pen, center: Vector, night: Night, berry: Int, light: Light) {
     } else {
       brush.disc(pen, center + offset * 1.25, 0.9, "rgb(255 205 205 / 0.8)")
     }
+  }
+}
+
+// Each side that a hint will ice has a green bead. Its dark edge sets it off from the paths.
+pub fn mark(pen: Pen, night: Night, sides: [Side]) {
+  for Side { berry, side } in sides {
+    center = night.course.berry_center(night.tree, berry)
+    brush.disc(
+      pen,
+      center + coat.offset(F64(side)) * 1.15,
+      coat.bead_radius * 0.9,
+      hint_color.css(),
+    )
+    brush.stroke(pen, "#06301c", 1.2)
   }
 }
 

@@ -1,6 +1,6 @@
 // Reads the glaze on thick wood back from the canvas.
 import test_tabs { BrowserTab, wait }
-import ../driving { choose, open_game, painted_at, rain_at, stage }
+import ../driving { choose, open_game, painted_at, rain_at, reload, stage }
 import ../rules/aim { Aim }
 import ../rules/orchard { Kind }
 import ../rules/vector { heading }
@@ -8,9 +8,10 @@ import ../rules/vector { heading }
 with test_tabs
 
 // Rains on the page and on a night of its own, and then moves the cloud and its tags out of the
-// way.
+// way. The reload clears the trails, which lie over the glaze.
 fn glaze(tab: BrowserTab, edit night: Night, x: aim.CloudX) {
   rain_at(tab, [F64(x)])
+  reload(tab)
   tab.point_at(stage, 20.0, 400.0)
   wait(500ms)
   expect night.release(Aim { x })

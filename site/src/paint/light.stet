@@ -35,6 +35,9 @@ pub table Paint | night: Int | first_light: Int | sunrise: Int {
   shine         | 0xf2fbff   | 0xfff0f6         | 0xffffff
 }
 
+// All that a hint shows is in this green, which nothing else is. style.css has it too.
+pub const hint_color = rgb(0x9dffc8)
+
 // `dawn` runs from 0 at night to 1 when the sun is up.
 pub data Light { dawn: F64 }
 

@@ -1,8 +1,12 @@
-// Reads the trails back from the canvas.
-import test_tabs { BrowserTab, wait }
+// Reads the trails and the hints back from the canvas.
+import test_tabs { BrowserTab, TestColor, wait }
 import ../aids { Aids }
-import ../driving { choose, click_at, crabapple_solution, open_game, painted_at, rain_at, stage }
+import ../driving {
+  ask, choose, click_at, crabapple_solution, follow_hint, open_game, painted_at, rain_at, stage,
+}
 import ../rules/aim { Aim }
+import ../rules/coat
+import ../rules/hint { Hint, Side }
 import ../rules/night { Night }
 import ../rules/orchard { Kind }
 import ../rules/vector { xy }
@@ -75,4 +79,40 @@ test "no trail shows on a tag" {
   tab.reload()
   wait(500ms)
   expect places.size > 50 and places.map(at => painted_at(tab, at)) == before
+}
+
+fn is_green(color: TestColor) -> Bool { color.a > 100 and color.g > color.b + 25 }
+
+// The strongest paint within a pixel of a place.
+fn paint_near(tab: BrowserTab, at: Vector) -> TestColor {
+  colors = [-1.0, 0.0, 1.0].map(across => painted_at(tab, at + xy(across, 0.0)))
+  colors.max_by(color => color.a) else panic("no colors")
+}
+
+test "a hint shows its cloud, its ten paths and its sides, and the trails then lie where they were" {
+  set_time_limit(180s)
+  tab = open_game()
+  rain_at(tab, [452.0, 117.0])
+  expect has_trails_under(tab, 117.0)
+  _ = ask(tab)
+  expect not has_trails_under(tab, 117.0)
+  night = hint.after(hint.after(Night(Kind.crabapple.grow()), Aim { x: 452 }), Aim { x: 117 })
+  shown = Hint.of(night, Aim { x: 690, slant: -18 }) else panic("no hint")
+
+  // The ghost can be seen through, and the player's own cloud has moved to 380.
+  ghost = painted_at(tab, xy(690.0, 45.0))
+  expect is_green(ghost) and ghost.a < 200 and painted_at(tab, xy(380.0, 45.0)).a == 255
+  in_the_sky = shown.paths.flat_map(path => [path[10], path[30]])
+  expect in_the_sky.size == 20 and in_the_sky.all(at => is_green(paint_near(tab, at)))
+  expect shown.paths.all(path => is_green(painted_at(tab, path[path.size - 1])))
+  for berry in 0..3 {
+    for side in 0..coat.sides {
+      bead = night.course.berry_center(night.tree, berry) + coat.offset(F64(side)) * 1.15
+      expect is_green(painted_at(tab, bead)) == shown.sides.has(Side { berry, side })
+    }
+  }
+
+  follow_hint(tab)
+  expect painted_at(tab, xy(690.0, 45.0)).a == 0
+  expect in_the_sky.all(at => 25 < paint_near(tab, at).a < 100)
 }

@@ -4,7 +4,7 @@ import ../rules/contact { drop_radius }
 import ../rules/night { Night }
 import ../rules/vector { Vector, xy }
 import ./brush { Pen }
-import ./light { rgb }
+import ./light { hint_color, rgb }
 
 // Each is a place and a radius.
 const puffs = [
@@ -20,17 +20,27 @@ const puffs = [
 
 pub fn cloud(pen: Pen, at: Vector, seconds: F64) {
   brush.glow(pen, at - xy(0.0, 14.0), 105.0, rgb(0xa5c4ff), 0.4)
-  pen.begin_path()
-  for index, (x, y, radius) in puffs {
-    brush.add_disc(pen, at + xy(x, y), radius + (seconds * 1.3 + F64(index) * 2.0).sin() * 0.7)
-  }
-
+  add_puffs(pen, at, seconds)
   shade = pen.create_linear_gradient(0, at.y - 46.0, 0, at.y + 4.0)
   shade.add_color_stop(0, "#f1f5ff")
   shade.add_color_stop(0.6, "#c2cff0")
   shade.add_color_stop(1, "#8497cc")
   pen.fill_style = shade
   pen.fill()
+}
+
+// The cloud of a hint, which the sky shows through.
+pub fn ghost_cloud(pen: Pen, at: Vector, seconds: F64) {
+  brush.glow(pen, at - xy(0.0, 14.0), 90.0, hint_color, 0.25)
+  add_puffs(pen, at, seconds)
+  brush.fill(pen, hint_color.css(opacity: 0.45))
+}
+
+fn add_puffs(pen: Pen, at: Vector, seconds: F64) {
+  pen.begin_path()
+  for index, (x, y, radius) in puffs {
+    brush.add_disc(pen, at + xy(x, y), radius + (seconds * 1.3 + F64(index) * 2.0).sin() * 0.7)
+  }
 }
 
 // A line of dots that trickles down from the cloud to a ring, where the rain will first strike.

@@ -2,6 +2,7 @@
 import browser
 import ../aids { Aids }
 import ../rules/aim { Aim }
+import ../rules/hint { Hint }
 import ../rules/night { Night }
 import ../rules/vector { Vector, xy }
 import ./berries
@@ -22,6 +23,7 @@ pub data Scene {
   night: read Night,
   sparks: [Spark],
   trails: [List<Vector>],
+  hint: read Hint?,
   aim: Aim,
   light: Light,
   shows_all_limits: Bool,
@@ -40,18 +42,31 @@ pub fn Scene.paint(self, pen: Pen) {
 
   aids = Aids(@night, @aim, @shows_all_limits, @lettering)
   sunrise.beams(pen, @light, @seconds)
-  if @night.outcome() != :won { paths.trails(pen, @trails, aids.tags) }
   ice.paint_behind(pen, @night, @light)
   wood.paint(pen, @night.course, @light)
   ice.paint_in_front(pen, @night, @light)
   wreck.paint(pen, @night, @light)
+  @paint_paths(pen, aids)
   berries.paint(pen, @night, @light)
+  if @hint is some(hint) {
+    berries.mark(pen, @night, hint.sides)
+    rain.ghost_cloud(pen, hint.aim.cloud(), @seconds)
+  }
+
   sunrise.glints(pen, @night, @light, @seconds)
   robin.paint(pen, @night, @light.sunshine(), @seconds)
   @paint_aids(pen, aids)
   rain.drops(pen, @night)
   for spark in @sparks { spark.paint(pen) }
   @paint_cloud(pen)
+}
+
+fn Scene.paint_paths(self, pen: Pen, aids: Aids) {
+  if @hint is some(hint) {
+    paths.foretold(pen, hint.paths, aids.tags)
+  } else if @night.outcome() != :won {
+    paths.trails(pen, @trails, aids.tags)
+  }
 }
 
 fn Scene.paint_aids(self, pen: Pen, aids: Aids) {

@@ -64,5 +64,10 @@ fn paint_one(pen: Pen, tag: Tag, lettering: F64) {
   brush.fill(pen, style.background)
   brush.stroke(pen, "rgb(190 215 255 / 0.45)", 0.7)
   pen.fill_style = style.ink
-  pen.fill_text(tag.text, center.x, center.y + lettering * 0.05, F64(tag.area.width) - lettering * 0.5)
+  pen.fill_text(
+    tag.text,
+    center.x,
+    center.y + lettering * 0.05,
+    F64(tag.area.width) - lettering * 0.5,
+  )
 }

@@ -5,7 +5,9 @@ import ./orchard { Kind }
 
 pub type Grove { pub readonly games: Map<Kind, Game> }
   // Each game waits under its own tree, with no drop in the air and no search or hint.
-  claim every kind, waiting in @games { waiting.kind == kind and waiting.night.water.is_empty() and waiting.hinting is :off }
+  claim every kind, waiting in @games {
+    waiting.kind == kind and waiting.night.water.is_empty() and waiting.hinting is :off
+  }
 
 pub fn Grove.new() -> Grove { Grove { games: Map() } }
 
@@ -25,7 +27,8 @@ pub fn Grove.leave(edit self, take left: Game) {
 // What's `kept` has the last word, since sunrise or another tab may have changed it.
 pub fn Grove.catch_up(edit self, kind: Kind, kept: Kept) {
   claim @games.get(kind) is some(waiting)
-    and (waiting.night.bursts == 0 or waiting.night.log.map(it => it.aim) == kept.log.map(it => it.aim))
+    and (waiting.night.bursts == 0
+      or waiting.night.log.map(it => it.aim) == kept.log.map(it => it.aim))
     and waiting.is_hinted == kept.is_hinted
 
   // A game is untouched if it's on another tree, or if it's the one that's kept.

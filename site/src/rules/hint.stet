@@ -106,7 +106,10 @@ pub spec fn Hint.is_true_of(self, night: Night) -> Bool {
 
 // The aim is tried afresh, so a hint is true even if the search was of some other night.
 pub fn Hint.of(night: Night, from: Aim) -> Hint? {
-  claim if result is some(it) { it.aim == from and it.is_true_of(night) and it.sides.size > 0 }
+  claim if result is some(it) {
+    it.aim == from and it.is_true_of(night) and it.sides.size > 0
+  }
+
   claim (result is none) == ((sides_iced(night, from)?.size else 0) == 0)
 
   sides = try sides_iced(night, from)
