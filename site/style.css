@@ -116,9 +116,13 @@ h2 { font-family: var(--font-heading); font-size: 1.25rem; font-weight: 400; }
 .stars .earned svg { color: var(--gold); fill: var(--gold); }
 
 /* The controls */
-nav { display: grid; grid-template-columns: repeat(4, 1fr); gap: 6px; margin-top: auto; }
+nav { display: flex; flex-wrap: wrap; gap: 6px; margin-top: auto; }
+
+/* The three moves have the first row, and the other four buttons the second. */
+nav button:nth-child(-n + 3) { flex-basis: 30%; }
 
 nav button {
+  flex: 1 1 20%;
   flex-direction: column;
   gap: 3px;
   height: auto;
@@ -195,7 +199,7 @@ dialog.help { width: min(620px, 100vw - 24px); max-width: none; }
   .berries ul { gap: 2px; }
   .berries svg { width: 25px; height: 25px; }
   .advice { gap: 4px; padding: 9px 14px; }
-  nav { grid-template-columns: repeat(7, auto); gap: 3px; }
+  nav { display: grid; grid-template-columns: repeat(7, auto); gap: 3px; }
   nav button { padding-inline: 2px; font-size: 0.68rem; border-radius: 10px; }
 }
 
@@ -241,7 +245,7 @@ dialog.help { width: min(620px, 100vw - 24px); max-width: none; }
   .advice.hint { grid-template: "words choices" / 1fr auto; align-items: center; }
   .advice h2 { justify-content: start; gap: 10px; }
   .choices { grid-area: choices; align-self: center; margin: 0; }
-  nav { grid-template-columns: repeat(7, 1fr); gap: 4px; margin: 0; }
+  nav { display: grid; grid-template-columns: repeat(7, 1fr); gap: 4px; margin: 0; }
   nav button { font-size: 0.68rem; }
 }
 
@@ -252,7 +256,9 @@ dialog.help { width: min(620px, 100vw - 24px); max-width: none; }
     column-gap: 10px;
     white-space: nowrap;
   }
-  .title { grid-area: title; }
+  /* A hinted night's line may run on under a long row of berries, where there's room. */
+  .title { grid-area: title; grid-template-columns: minmax(0, 1fr); }
+  .title p { white-space: nowrap; }
   .title h2 { font-size: 1.05rem; }
   .berries { grid-area: berries; }
   .berries svg { width: 20px; height: 20px; }

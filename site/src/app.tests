@@ -1,5 +1,8 @@
-import test_tabs { css, open_tab, wait }
-import ./driving { drops, let_freeze, open_game, stage }
+import test_tabs { BrowserTab, css, open_tab, wait }
+import ./driving {
+  advice, await_answer, choose, drops, let_freeze, looking, open_game, score_line, stage,
+}
+import ./rules/orchard { Kind }
 
 with test_tabs
 
@@ -22,6 +25,50 @@ test "the controls fit small windows, and keep clear of the tree" {
   for index, box in boxes {
     expect box.x >= 0.0 and box.x + box.width <= F64(width) and box.y + box.height <= F64(height)
     expect boxes[..index].all(other => not other.overlaps(box))
+  }
+}
+
+fn expect_all_to_fit(tab: BrowserTab, width: Int, height: Int) {
+  boxes = tab.bounding_boxes(css(".score, .advice, nav button, #stage"))
+  expect boxes.size == 10 and not tab.overflows_horizontally(css(".score, .advice, nav, button"))
+  for index, box in boxes {
+    expect box.x >= 0.0 and box.x + box.width <= F64(width) and box.y + box.height <= F64(height)
+    expect boxes[..index].all(other => not other.overlaps(box))
+  }
+
+  frame = tab.bounding_box(css(".advice"))
+  for part in tab.bounding_boxes(css(".advice > *")) {
+    expect frame.y < part.y and part.y + part.height < frame.y + frame.height
+  }
+}
+
+test "all seven buttons and the hint's advice fit small windows, and don't move the tree" {
+  set_time_limit(180s)
+  (width, height) = each((320, 568), (844, 390))
+  tab = open_game()
+  tab.resize(width, height)
+  first = tab.bounding_box(stage)
+  tab.click("Hint")
+  expect advice(tab) == looking and tab.bounding_box(stage) == first
+  expect_all_to_fit(tab, width, height)
+  expect await_answer(tab).starts_with("This burst") and tab.bounding_box(stage) == first
+  expect_all_to_fit(tab, width, height)
+}
+
+test "on the smallest phone, the score has room to say that a long night is hinted" {
+  set_time_limit(180s)
+  tab = open_game()
+  tab.resize(320, 568)
+  first = tab.bounding_box(stage)
+  misses = List.filled(28, `{"aim":{"x":20,"slant":-40},"pause":45}`).join(",")
+  for kind in [Kind.cherry, :elder] {
+    tab.store(:local, "night/{kind.name}", `{"hinted":[` + misses + "]}")
+    choose(tab, kind)
+    expect score_line(tab) == "28 bursts · par {kind.par} · hinted"
+    expect tab.bounding_box(stage) == first
+    word = tab.bounding_box(css(".hinted"))
+    expect tab.bounding_boxes(css(".berries > *")).all(box => not box.overlaps(word))
+    expect_all_to_fit(tab, 320, 568)
   }
 }
 
