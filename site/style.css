@@ -79,6 +79,7 @@ h2 { font-family: var(--font-heading); font-size: 1.25rem; font-weight: 400; }
 .berries { display: grid; gap: 4px; }
 .berries ul { display: flex; gap: 5px; list-style: none; }
 .berries li { margin: 0; }
+.berries button { display: block; min-width: 0; min-height: 0; padding: 0; border-radius: 50%; }
 .berries svg { display: block; width: 34px; height: 34px; rotate: -90deg; }
 .berries .fruit { fill: #ee2a40; }
 .berries .track, .berries .coat { fill: none; stroke: var(--edge); stroke-width: 3; }

@@ -8,6 +8,7 @@ import ./paint/light { Light }
 import ./paint/scene { Scene }
 import ./play
 import ./rules/vector { Vector, xy }
+import ./tally
 
 // Finer screens than this cost much more to paint, and look no better.
 const finest_pixel_ratio = 2.0
@@ -82,6 +83,7 @@ fn paint_scene(pen: Pen, lens: Camera, light: Light, seconds: F64) {
     sparks: play.sparks,
     trails: play.trails.paths,
     hint: play.hint,
+    ringed: tally.ringed,
     aim: play.aim,
     light,
     shows_all_limits: play.shows_all_limits,

@@ -4,6 +4,12 @@ import ./play
 import ./rules/coat
 import ./rules/strain
 
+var pointed_at: Int? = none
+var focused: Int? = none
+
+// The berry to ring on the tree. The pointer or the focus has it, whichever came later.
+pub live ringed = if @pointed_at is some(berry) { some(berry) } else { @focused }
+
 pub view Score() {
   <section class="score" aria-label="Tonight's tree">
     <div class="title">
@@ -28,16 +34,34 @@ view Berries() {
       for berry in 0..@count {
         covered = coat.covered_sides(play.night.burden.ice, berry)
         <li class.sealed={play.night.is_sealed(berry)}>
-          <svg viewBox="-16 -16 32 32" role="img" aria-label="{covered} of {coat.sides} sides iced">
-            <circle class="fruit" r="8"/>
-            <circle class="track" r="13"/>
-            <circle
-              class="coat"
-              r="13"
-              pathLength={coat.sides}
-              stroke-dasharray="{covered} {coat.sides}"
-            />
-          </svg>
+          // Safari only gives a tapped button the focus if it has a tabindex.
+          <button
+            class="plain"
+            tabindex="0"
+            aria-label="Show berry {berry + 1}, with {covered} of {coat.sides} sides iced"
+            on.pointerenter={@pointed_at = berry}
+            on.pointerleave={@pointed_at = none}
+            on.focus={
+              @focused = berry
+              @pointed_at = none
+            }
+            on.blur={@focused = none}
+          >
+            <svg
+              viewBox="-16 -16 32 32"
+              role="img"
+              aria-label="{covered} of {coat.sides} sides iced"
+            >
+              <circle class="fruit" r="8"/>
+              <circle class="track" r="13"/>
+              <circle
+                class="coat"
+                r="13"
+                pathLength={coat.sides}
+                stroke-dasharray="{covered} {coat.sides}"
+              />
+            </svg>
+          </button>
         </li>
       }
     </ul>

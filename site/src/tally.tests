@@ -1,6 +1,7 @@
 import test_tabs { BrowserTab, TestColor, css, wait }
 import ./aids { Aids }
-import ./driving { click_at, drops, let_freeze, open_game, painted_at, rain_at, stage }
+import ./driving { click_at, drops, let_freeze, open_game, painted_at, rain_at, score_line, stage }
+import ./paint/wreck
 import ./reading { read_tag }
 import ./rules/aim { Aim }
 import ./rules/burden
@@ -8,7 +9,7 @@ import ./rules/coat
 import ./rules/night { Night }
 import ./rules/orchard { Kind }
 import ./rules/strain { Gauge }
-import ./rules/vector
+import ./rules/vector { Vector }
 import ./tag_layout
 
 with test_tabs
@@ -190,4 +191,53 @@ test "a berry that's partly iced shows which sides are left, and doesn't count" 
   center = night.course.berry_center(night.tree, berry)
   colors = List.filled_by(6, side => painted_at(tab, center + coat.offset(F64(side)) * 0.7))
   expect colors.map(color => color.b > color.r) == covered
+}
+
+fn is_ringed(tab: BrowserTab, center: Vector) -> Bool {
+  [-25.5, 25.5].all(across => {
+    color = painted_at(tab, center + vector.xy(across, 0.0))
+    color.a == 255 and color.r > 240 and color.g > color.b + 50
+  })
+}
+
+// The x of each berry that has a ring round it.
+fn ringed_berries(tab: BrowserTab, night: Night) -> List<Int> {
+  wait(500ms)
+  places = List.filled_by(night.tree.berries.size, berry => wreck.berry_place(night, berry))
+  places.filter(at => is_ringed(tab, at)).map(at => at.x.round().to_int_clamped())
+}
+
+fn score_berry(place: Int) -> Text { css(".berries li:nth-child({place}) button") }
+
+test "pointing at a berry in the score, tapping it or focusing it rings it alone, and rains on none" {
+  set_time_limit(120s)
+  tab = open_game()
+  bare = replay([])
+  expect ringed_berries(tab, bare) == []
+  tab.hover(score_berry(3))
+  expect ringed_berries(tab, bare) == [553]
+  tab.hover(stage)
+  expect ringed_berries(tab, bare) == []
+  tab.tap(score_berry(3))
+  expect ringed_berries(tab, bare) == [553]
+
+  // The pointer and the focus can be on different berries.
+  tab.hover(score_berry(2))
+  expect ringed_berries(tab, bare) == [448]
+  tab.focus(score_berry(1))
+  tab.press("space")
+  expect ringed_berries(tab, bare) == [128]
+  tab.press("left")
+  expect ringed_berries(tab, bare) == [] and score_line(tab) == "0 bursts · par 6"
+}
+
+test "a berry that has fallen with its branch is ringed where it lies" {
+  set_time_limit(120s)
+  tab = open_game()
+  rain_at(tab, List.filled(7, 150.0))
+  broken = replay(List.filled(7, 150))
+  tab.hover(score_berry(1))
+  wait(500ms)
+  expect wreck.berry_place(broken, 0).y > 600.0 and is_ringed(tab, wreck.berry_place(broken, 0))
+  expect not is_ringed(tab, broken.course.berry_center(broken.tree, 0))
 }

@@ -54,6 +54,14 @@ pub fn mark(pen: Pen, night: Night, sides: [Side]) {
   }
 }
 
+// The ring grows with the tags' `lettering`, so that it can be found on a phone.
+pub fn ring(pen: Pen, center: Vector, lettering: F64) {
+  pen.begin_path()
+  brush.add_disc(pen, center, coat.shell_radius + lettering)
+  brush.stroke(pen, "rgb(14 22 56 / 0.6)", lettering * 0.55)
+  brush.stroke(pen, "#fff3a8", lettering * 0.3)
+}
+
 fn shell(pen: Pen, center: Vector, icicle_length: F64, light: Light) {
   radius = coat.shell_radius
   if icicle_length > 0.0 {

@@ -24,6 +24,7 @@ pub data Scene {
   sparks: [Spark],
   trails: [List<Vector>],
   hint: read Hint?,
+  ringed: Int?,
   aim: Aim,
   light: Light,
   shows_all_limits: Bool,
@@ -55,6 +56,10 @@ pub fn Scene.paint(self, pen: Pen) {
 
   sunrise.glints(pen, @night, @light, @seconds)
   robin.paint(pen, @night, @light.sunshine(), @seconds)
+  for berry in 0..@night.tree.berries.size {
+    if @ringed == berry { berries.ring(pen, wreck.berry_place(@night, berry), @lettering) }
+  }
+
   @paint_aids(pen, aids)
   rain.drops(pen, @night)
   for spark in @sparks { spark.paint(pen) }

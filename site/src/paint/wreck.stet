@@ -44,8 +44,7 @@ pub fn paint(pen: Pen, night: Night, light: Light) {
   }
 
   for index, berry in night.tree.berries {
-    tumble = tumble_of(night, berry.branch) else continue
-    berries.fruit(pen, tumble.move(night.course.berry_center(night.tree, index)))
+    if not night.burden.is_standing(berry.branch) { berries.fruit(pen, berry_place(night, index)) }
   }
 
   for branch in night.burden.snapped {
@@ -54,6 +53,12 @@ pub fn paint(pen: Pen, night: Night, light: Light) {
     scar = night.course.peg(parent, night.tree.branches[branch].fork)
     brush.disc(pen, scar.at, night.course.peg(branch, 0).radius + 0.5, "#f0c995")
   }
+}
+
+// Where a berry is seen, whether it's on the tree or has fallen with its branch.
+pub fn berry_place(night: Night, berry: Int) -> Vector {
+  center = night.course.berry_center(night.tree, berry)
+  tumble_of(night, night.tree.berries[berry].branch)?.move(center) else center
 }
 
 // A twig falls with the first branch that snapped under it.
