@@ -30,7 +30,7 @@ pub table Paint | night: Int | first_light: Int | sunrise: Int {
   deep_snow     | 0x4a5f9a   | 0x6c6198         | 0xa9a0cc
   bark          | 0x0d0d1e   | 0x1d1226         | 0x36202c
   rim           | 0x55669e   | 0x9c6480         | 0xf5a868
-  ice           | 0x8fd4ff   | 0xe0ccff         | 0xe2f4ff
+  ice           | 0x8fd4ff   | 0x9cc4ff         | 0x58bcff
   deep_ice      | 0x2b8ff0   | 0x4a94f8         | 0x4fb0ff
   shine         | 0xf2fbff   | 0xfff0f6         | 0xffffff
 }

@@ -7,6 +7,7 @@ import ../rules/night { Night }
 import ../rules/vector { Vector, xy }
 import ./berries
 import ./brush { Pen }
+import ./frost
 import ./ice
 import ./light { Light }
 import ./paths
@@ -45,6 +46,7 @@ pub fn Scene.paint(self, pen: Pen) {
   sunrise.beams(pen, @light, @seconds)
   ice.paint_behind(pen, @night, @light)
   wood.paint(pen, @night.course, @light)
+  if @night.outcome() == :won { frost.paint(pen, @night.course, @light, @seconds) }
   ice.paint_in_front(pen, @night, @light)
   wreck.paint(pen, @night, @light)
   @paint_paths(pen, aids)
@@ -57,7 +59,9 @@ pub fn Scene.paint(self, pen: Pen) {
   sunrise.glints(pen, @night, @light, @seconds)
   robin.paint(pen, @night, @light.sunshine(), @seconds)
   for berry in 0..@night.tree.berries.size {
-    if @ringed == berry { berries.ring(pen, wreck.berry_place(@night, berry), @lettering) }
+    if @ringed == berry {
+      berries.ring(pen, wreck.berry_place(@night, berry), @lettering)
+    }
   }
 
   @paint_aids(pen, aids)
