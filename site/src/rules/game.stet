@@ -197,6 +197,14 @@ pub fn Game.finish_search(edit self, trials: [Trial]) {
 
   claim @is_hinted == (old @is_hinted or @hinting is :shown(_))
 
+  // The hint is the best trial. That's only refused if it turns out to be no use on this night.
+  claim if (old self).is_ready_to_search() {
+    match @hinting {
+      :shown(it) => hint.best(trials)?.aim == it.aim
+      else => if hint.best(trials) is some(best) { Hint.of(@night, best.aim) is none }
+    }
+  }
+
   if not @is_ready_to_search() { return }
   if hint.best(trials) is some(best) and Hint.of(@night, best.aim) is some(found) {
     @is_hinted = true
@@ -204,4 +212,20 @@ pub fn Game.finish_search(edit self, trials: [Trial]) {
   } else {
     @hinting = :no_way
   }
+}
+
+// Nothing calls this. It proves that in any game that shows a hint, the cloud takes that burst, and
+// that once it has frozen it has iced just the sides shown and snapped nothing.
+pub fn hint_keeps_its_word(game: Game) -> ProofOnly<Bool> {
+  claim result
+
+  :shown(promise) = game.hinting else return proof_only(true)
+  var played = game
+  is_released = played.release(promise.aim)
+  played.settle()
+  proof_only(
+    is_released
+      and played.night.burden.snapped.is_empty()
+      and hint.are_newly_iced(promise.sides, game.night, played.night)
+  )
 }

@@ -31,18 +31,22 @@ pub fn after(night: Night, from: Aim) -> Night {
   future
 }
 
+spec fn Side.is_newly_iced(self, before: Night, later: Night) -> Bool {
+  0 <= @berry < before.tree.berries.size
+    and 0 <= @side < coat.sides
+    and not before.burden.ice.any(piece => piece.seat == :berry(@berry, @side))
+    and later.burden.ice.any(piece => piece.seat == :berry(@berry, @side))
+}
+
+spec fn has_no_repeats(sides: [Side]) -> Bool {
+  every later in 0..sides.size {
+    every earlier in 0..later { sides[earlier] != sides[later] }
+  }
+}
+
 // Whether `sides` lists just those that are bare `before` and iced `later`, each of them once.
 pub spec fn are_newly_iced(sides: [Side], before: Night, later: Night) -> Bool {
-  (every it: Side {
-    sides.has(it)
-      == (0 <= it.berry < before.tree.berries.size
-        and 0 <= it.side < coat.sides
-        and not before.burden.ice.any(piece => piece.seat == :berry(it.berry, it.side))
-        and later.burden.ice.any(piece => piece.seat == :berry(it.berry, it.side)))
-  })
-    and every last in 0..sides.size {
-      every first in 0..last { sides[first] != sides[last] }
-    }
+  has_no_repeats(sides) and every it: Side { sides.has(it) == it.is_newly_iced(before, later) }
 }
 
 // The bare sides that this burst would ice, or none if it would snap something.
@@ -57,7 +61,18 @@ fn sides_iced(night: Night, from: Aim) -> List<Side>? {
   if not future.burden.snapped.is_empty() { return none }
   var sides = List<Side>()
   for berry in 0..night.tree.berries.size {
+    invariant has_no_repeats(sides)
+    invariant every it: Side {
+      sides.has(it) == (it.berry < berry and it.is_newly_iced(night, future))
+    }
+
     for side in 0..coat.sides {
+      invariant has_no_repeats(sides)
+      invariant every it: Side {
+        is_done = it.berry < berry or (it.berry == berry and it.side < side)
+        sides.has(it) == (is_done and it.is_newly_iced(night, future))
+      }
+
       was_bare = not coat.is_covered(night.burden.ice, berry, side)
       if was_bare and coat.is_covered(future.burden.ice, berry, side) {
         sides.push(Side { berry, side })
