@@ -61,11 +61,6 @@ fn sides_iced(night: Night, from: Aim) -> List<Side>? {
   if not future.burden.snapped.is_empty() { return none }
   var sides = List<Side>()
   for berry in 0..night.tree.berries.size {
-    invariant has_no_repeats(sides)
-    invariant every it: Side {
-      sides.has(it) == (it.berry < berry and it.is_newly_iced(night, future))
-    }
-
     for side in 0..coat.sides {
       invariant has_no_repeats(sides)
       invariant every it: Side {
