@@ -38,9 +38,9 @@ pub view Help(on.close) {
       </li>
       <li>
         <b>"Stuck? "</b>
-        "Hint looks for the safe burst that ices the most of the berries, and Rain here releases it. "
-        "Once you've seen a hint, used or not, the night is hinted: it earns one star, and no best "
-        "score. Undo doesn't change that, but Start over begins an unhinted night."
+        "Hint finds the safe burst that ices the most sides of berries, and Rain here releases "
+        "it. Once you've seen a hint, used or not, the night is hinted: it earns one star, and no "
+        "best score. Undo doesn't change that, but Start over begins an unhinted night."
       </li>
       <li>
         <b>"See the sunrise. "</b>

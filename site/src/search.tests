@@ -124,6 +124,11 @@ test "H waits for the rain to freeze, shows its progress, and the keyboard can t
   (target, key) = each((stage, "enter"), ("Rain here", "space"))
   tab.press_in(target, key)
   expect aims_released(tab) == ["452/0", "120/0"]
+
+  // The button has gone, but the keys still work.
+  wait(500ms)
+  tab.press("space")
+  expect score_line(tab) == "3 bursts · par 6 · hinted"
 }
 
 type Ending = burst | undo | start_over | other_tree | reload
@@ -200,6 +205,28 @@ test "a snap ends a search, and then Hint is off and H does nothing" {
   expect tab.is_visible("The limb snapped") and score_line(tab) == "7 bursts · par 6"
   tab.click("Take it back")
   expect advice(tab).starts_with("Careful.") and tab.is_enabled("Hint")
+}
+
+test "each of two tabs has its own search and its own price, and the later change is kept" {
+  set_time_limit(180s)
+  (first, second) = (open_game(), open_game())
+  first.press("h")
+  click_at(second, 452.0)
+  expect advice(second) != looking and await_answer(first) == promise(6)
+  wait(8s)
+  expect score_line(second) == "1 burst · par 6" and advice(first) == promise(6)
+  reload(second)
+  expect score_line(second) == "0 bursts · par 6 · hinted"
+}
+
+test "when storage is full, a hint still has its price on coming back to the tree" {
+  set_time_limit(180s)
+  tab = open_game()
+  rain_at(tab, [452.0])
+  tab.set_storage_full(true)
+  expect ask(tab) == promise(6)
+  for kind in [Kind.rowan, :crabapple] { choose(tab, kind) }
+  expect score_line(tab) == "1 burst · par 6 · hinted"
 }
 
 test "Help explains hints and their price" {
