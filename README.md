@@ -29,7 +29,7 @@ says so, unless it has a warning or an ending to give.
 Undo takes back a burst, a snap or Start over on the tree in play, at no cost, until the sun rises.
 It goes back up to 1,000 steps on each tree. After a reload it takes back the kept night's bursts,
 as many as that, but doesn't reach past a Start over. Once the last berry is sealed, the cloud gives
-no more rain. Par earns three stars, and up to half as many bursts again earns two.
+no more rain. Without hints, par earns three stars, and up to half as many bursts again earns two.
 
 The last burst's drops leave faint trails, until the next burst, Undo, Start over, change of tree,
 reload or sunrise. They hide while a hint shows, and never cross a tag. Pointing at a berry in the
@@ -41,7 +41,13 @@ look.
 Hint, or H, is on offer while nothing has snapped and some berry is unsealed. It waits until all is
 still, and then tries 365 aims: x of 20, 30 and so on to 740, each straight and at 18 and 36 degrees
 either way. Of those that snap nothing, it shows the one that ices the most bare sides. Ties go to
-the gentler slant, then the leftmost cloud, then the leftward slant. If none ices a side, it says so.
+the gentler slant, then the leftmost cloud, then the leftward slant. If none ices a side, it says
+so.
+
+A search took 1.3 seconds here on the crabapple, and about 2 on the largest trees, with four cores.
+A phone will take longer. It runs in three workers, so the page keeps its frame rate, but for a
+pause of about 60 ms as the hint appears. If the workers can't be loaded, the page tries the aims
+itself between frames, which took three times as long.
 
 - A ghost cloud marks the aim, with its drops' paths and the sides that they'll ice. Rain here
   releases just that burst, and leaves your own cloud where it is. So does Enter, unless a button
@@ -50,7 +56,8 @@ the gentler slant, then the leftmost cloud, then the leftward slant. If none ice
   So does a snap, or the last berry being sealed. A key whose button is off does nothing, and nor
   does a click that releases nothing, or asking again.
 - A night is hinted once a hint has been shown, used or not. That lasts through Undo, a change of
-  tree and a reload. A search that's cut short or finds nothing is free.
+  tree and a reload. A search that's cut short or finds nothing is free, but one goes on, and shows
+  its hint, behind an open dialog.
 - Start over begins an unhinted night, even from a hinted bare tree. Undo takes that back too, and
   the night is then hinted if either one was.
 - A hinted win earns one star, and never sets or changes a best score. The tree counts as glazed,
@@ -66,10 +73,10 @@ Scores and nights from before there were hints open as unhinted.
 - Sunrise ends that tree's night alone. Once you leave or reload, the tree is bare, and a reload
   opens the first tree that hasn't been glazed.
 - If storage is full, play goes on, and a night that can't be saved brings no notice. It lasts until
-  a reload, which finds the night as it was last saved.
+  a reload, which finds the night as it was last saved, even if that was before a hint.
 - A kept night that can't be read starts bare, and costs no score or other tree.
-- Of two tabs on one tree, the later change is kept. Each goes on showing its own night until it
-  leaves the tree or reloads.
+- Of two tabs on one tree, the later change is kept, and being shown a hint is a change. Each goes
+  on showing its own night, hinted or not, until it leaves the tree or reloads.
 
 A night is kept as a log of its bursts, and is played again from that, which took up to 25 ms a
 burst here. So after a reload, Trees is slow to open the first time: about two seconds, with all six
@@ -120,36 +127,62 @@ calls them, keeps time and shows their answers is only tested, except where this
   snapped. A night that's won or lost stays so as time passes.
 - Proved: a burst is released just when nothing has snapped, some berry is still unsealed, and the
   cloud has emptied.
-- Tested, for all 64 ways to ice those sides: a berry is sealed just when no line out from its middle
-  misses the ice. Only drops that freeze on the berry itself count, and not an icicle beside it.
+- Tested, for all 64 ways to ice those sides: a berry is sealed just when no line out from its
+  middle misses the ice. Only drops that freeze on the berry itself count, and not an icicle beside
+  it.
 
 **Undo goes back until the sun rises.**
 - Proved: Undo is on offer after each burst, and after starting an unfinished night over. It does
-  nothing to a won night, and isn't on offer after starting one over. It stays on its tree, leaves no
-  drop falling, and only stops at a snap if there's nothing further back.
+  nothing to a won night, and isn't on offer after starting one over. It stays on its tree, leaves
+  no drop falling, and only stops at a snap if there's nothing further back.
 - Which night it goes back to is only tested, against a plain list of nights, in random play. Its
   limit is only tested too.
 
 **A tree that you come back to is the one that you left.**
 - Proved: each burst that's released goes in the night's log. A night that's played again from a log
-  has all of its bursts, with their aims and in order, or else is bare. No drop is still falling, and
-  each is counted once. Undo is on offer if it has a burst and isn't won.
-- Proved: leaving one tree, or coming back to it, changes no other tree's waiting game. One whose log
-  is still the kept one is left just as it was, with its Undo.
+  has all of its bursts, with their aims and in order, or else is bare. No drop is still falling,
+  and each is counted once. Undo is on offer if it has a burst and isn't won.
+- Proved: leaving one tree, or coming back to it, changes no other tree's waiting game. One whose
+  log and hinted mark are still the kept ones is left just as it was, with its Undo.
 - Only tested, on each tree and in random play: a real night's log is never refused, and playing it
   again gives the very same ice and bending, so that the next burst and each Undo do the same.
 - Only tested, in the page: saving and reading the logs, the cards, full storage and two tabs.
 
+**A hint keeps its word.**
+- Proved: whenever a game shows a hint, the cloud will take that burst, and left to freeze it ices
+  just the sides that the hint lists, and snaps nothing. Each side is listed once.
+- Proved: the hint is the best of the trials that the search hands in, with ties broken as above.
+  That those are all 365 aims, each with its true count, is only tested, by glazing each tree.
+- Only tested: that Rain here releases that aim, that rain which is watched frame by frame ends the
+  same, and that the paths and the marks on the canvas are true.
+
+**Looking for a hint changes no ice, count or Undo step, nor what the next burst does.**
+- Proved: asking, and finishing a search, leave the night and its Undo steps just as they were. An
+  answer only comes to a tree at rest, and never once the search has been cut short.
+- Proved: a burst, Undo, Start over, leaving the tree, a snap and the last berry each end a search,
+  a hint or the message, and a night that's played again from its log has none.
+
+**A hinted night never sets or changes a best score.**
+- Proved: a game that shows a hint is hinted, and a search that shows none changes no price. Time,
+  bursts, Undo and leaving the tree never clear the mark, and a kept night comes back with its own.
+  Start over clears it.
+- Proved: adding a hinted win leaves every best score as it was, and its tree then counts as glazed.
+  It earns one star.
+- Only tested: that undoing a Start over brings back the earlier night's mark, and that the mark is
+  saved, read back and shown.
+
 **No burst is released by a click that was meant for a dialog.**
 - Only tested, for each way to close each dialog, with a mouse and with a finger.
 
-It's also proved that the stars follow par as above, and that adding a score never loses a record,
-makes one worse, or changes another tree's. That a score is saved only at sunrise is only tested.
+It's also proved that an unhinted night's stars follow par as above, and that adding a score never
+loses a record, makes one worse, or changes another tree's. That a score is saved only at sunrise is
+only tested.
 
 So are the controls, the main figures and shapes that the page shows, and that each tree can be
 glazed under par. Of the glaze's look, tests read only that it's blue on thick wood, paler at the
-edge, and thins to bark at its ends. The sunrise's beams, the glints and the robin have only been
-looked at. Nobody has listened to the sound.
+edge, and thins to bark at its ends. They read the trails, the ring and the frost's spread from the
+canvas too. The sunrise's beams, the glints, the frost's sparkle and the robin have only been looked
+at, and the search without workers was only tried by hand. Nobody has listened to the sound.
 
 ## The code
 
@@ -159,14 +192,15 @@ looked at. Nobody has listened to the sound.
 | rules/drop, contact, course | How a drop moves, and how ice shapes and bends the tree |
 | rules/tree, growth, orchard | The six trees, which grow from seeds |
 | rules/aim, grip, game, grove, records | Aiming, Undo, the trees that are waiting, and scores |
+| rules/hint, trails | Trying aims and choosing a hint, and the paths that drops take |
 | aids, tag_layout, area | Which tags are shown, what they say and where they go, with their claims |
-| play, saved, sound | The page's state |
+| play, saved, search, sound | The page's state, and the search's workers |
 | app, stage, tally, advice, controls, picker, help | The views |
 | paint/ | The canvas, with a file for each thing in the picture |
 
 The rain falls the same way each time, and rules/orchard.tests replays a solution for each tree. So
 a change to the physics or to a tree's growth may call for new solutions, and new pars. It also
-changes what comes of the nights that players have kept.
+changes the hints that tests expect, and what comes of the nights that players have kept.
 
 The page uses Stet's look, icons, dialog, shortcuts and extra/undo. It leaves out toasts, since a
 notice here has to stay until it's dealt with, and tooltips, since each button has its name on it.
