@@ -36,6 +36,22 @@ reload or sunrise. They hide while a hint shows, and never cross a tag. Pointing
 score, tapping it or focusing it rings that berry on the tree. The hoarfrost at sunrise is only a
 look.
 
+## Redo
+
+Redo, or Y, brings back the night that the last Undo or "Take it back" took away, at once and at no
+cost. It leaves your cloud where it is, and shows no trails.
+- One Redo reverses one Undo, even if that took back several bursts or a Start over. The latest is
+  redone first, and each can be undone again until the sun rises.
+- Drops that were falling are found frozen. If they snap a branch or win, you see that.
+- A burst, Start over or a reload forgets all that there was to redo. Nothing else that you do in
+  that tab does: not a hint, nor a click that releases nothing, nor R while Start over is off.
+- Each tree has its own Redo, which waits while you visit another. It's forgotten if you come back
+  to find that another tab has changed that night.
+- Sunrise ends the night, so Redo is off then. That's so even when an Undo brought the sunrise, by
+  letting the winning drops freeze.
+- Redo doesn't take back a hint's price: after Undo, a hint and Redo, the night is hinted. But a
+  Start over that's redone brings back the later night with its own mark, hinted or not.
+
 ## Hints
 
 Hint, or H, is on offer while nothing has snapped and some berry is unsealed. It waits until all is
@@ -52,9 +68,9 @@ itself between frames, which took three times as long.
 - A ghost cloud marks the aim, with its drops' paths and the sides that they'll ice. Rain here
   releases just that burst, and leaves your own cloud where it is. So does Enter, unless a button
   has the focus.
-- A burst, Undo, Start over, a change of tree or a reload ends the search, the hint or the message.
-  So does a snap, or the last berry being sealed. A key whose button is off does nothing, and nor
-  does a click that releases nothing, or asking again.
+- A burst, Undo, Redo, Start over, a change of tree or a reload ends the search, the hint or the
+  message. So does a snap, or the last berry being sealed. A key whose button is off does nothing,
+  and nor does a click that releases nothing, or asking again.
 - A night is hinted once a hint has been shown, used or not. That lasts through Undo, a change of
   tree and a reload. A search that's cut short or finds nothing is free, but one goes on, and shows
   its hint, behind an open dialog.
