@@ -1,4 +1,4 @@
-// One tree's night, with a way back from each burst and each fresh start.
+// One tree's night, with a way back from each burst and each fresh start, and from each Undo.
 import extra/undo
 import ./aim { Aim }
 import ./hint { Hint, Trial }
@@ -10,7 +10,7 @@ const undo_limit = 1000
 // What has come of asking for a hint, since the last move.
 pub type Hinting = off | looking | shown(Hint) | no_way
 
-// What Undo goes back to.
+// What Undo or Redo goes back to.
 type Step { night: Night, is_hinted: Bool }
 
 pub type Game {
@@ -19,6 +19,9 @@ pub type Game {
   pub readonly is_hinted: Bool = false,
   pub readonly hinting: Hinting = :off,
   history: undo.History<Step>,
+  // What each Undo took away, the latest last. The history's own redo goes a step at a time, and
+  // one Undo can take several.
+  undone: List<Step> = [],
 }
   claim @history.max_steps > 0
   // A hint keeps its word for as long as it shows, and none is seen for free.
@@ -100,6 +103,7 @@ pub fn Game.release(edit self, from: Aim) -> Bool {
 
   if not @night.can_release() { return false }
   @history.record(@step())
+  @undone.clear()
   @hinting = :off
   @night.release(from)
 }
@@ -129,6 +133,7 @@ pub fn Game.undo(edit self) {
 
   if not @can_undo() { return }
   @hinting = :off
+  @undone.push(@step())
   var step = @step()
   while @history.undo(edit step) {
     step.night.settle()
@@ -137,6 +142,23 @@ pub fn Game.undo(edit self) {
   }
 
   @night = step.night
+}
+
+// An Undo can bring on the sunrise, and that ends the night as any other sunrise does.
+pub fn Game.can_redo(self) -> Bool { not @undone.is_empty() and @night.outcome() != :won }
+
+// Carries on as if the last Undo had never been pressed, and the rain had been left to freeze.
+pub fn Game.redo(edit self) {
+  if not @can_redo() { return }
+  step = @undone.pop() else panic("there's nothing to redo")
+  @history.record(@step())
+  @hinting = :off
+
+  // A hint that was seen since the Undo keeps its price. But a bare tree is a Start over that's
+  // being redone, and so another night, with a mark of its own.
+  @is_hinted = step.is_hinted or (@is_hinted and step.night.bursts > 0)
+  @night = step.night
+  @night.settle()
 }
 
 // How far the night has got, once it has begun or been hinted.
@@ -161,6 +183,7 @@ pub fn Game.start_over(edit self) {
 
   if not @can_start_over() { return }
   if @night.outcome() == :won { @history.clear() } else { @history.record(@step()) }
+  @undone.clear()
   @hinting = :off
   @is_hinted = false
   @night = Night(@kind.grow())

@@ -83,6 +83,56 @@ test "Undo can bring on the sunrise, if the drops that were falling seal the las
   expect game.night.outcome() == :won and game.night.bursts == 5
 }
 
+test "Undo and Redo leave what letting the rain freeze would, for the next burst and each Undo" {
+  set_time_limit(120s)
+  kind = each(Kind.all)
+  var game = Game(kind)
+  for (x, ticks) in [(300, 45), (460, 170), (380, 1500), (250, 60), (520, 20)] {
+    pour(edit game, x, ticks: ticks)
+  }
+
+  var redone = copy game
+  for _ in 0..3 { redone.undo() }
+  for _ in 0..3 { redone.redo() }
+  expect not game.night.water.is_empty() and not redone.can_redo()
+  for _ in 0..1500 { _ = game.tick() }
+  expect redone.night == game.night
+  pour(edit game, 420)
+  pour(edit redone, 420)
+  expect redone.night == game.night and Game.resume(kind, redone.kept()).night == game.night
+  while game.can_undo() {
+    game.undo()
+    redone.undo()
+    expect redone.night == game.night
+  }
+
+  expect not redone.can_undo()
+}
+
+test "one Redo reverses an Undo that took back both a Start over and a snap" {
+  var game = Game(:crabapple)
+  for _ in 0..7 { pour(edit game, 250) }
+  game.start_over()
+  for _ in 0..2 {
+    game.undo()
+    expect game.night.bursts == 6
+    game.redo()
+    expect game.night == Game(:crabapple).night and not game.can_redo()
+  }
+}
+
+test "Redo doesn't go back from a sunrise that an Undo brought on" {
+  var game = Game(:crabapple)
+  for x in crabapple_solution[..4] { pour(edit game, x) }
+  pour(edit game, crabapple_solution[4], ticks: 46)
+  if each(true, false) { pour(edit game, 260, ticks: 46) } else { game.start_over() }
+  game.undo()
+  game.redo()
+  expect game.night.outcome() == :won and game.night.bursts == 5 and not game.can_redo()
+  game.start_over()
+  expect not game.can_redo()
+}
+
 test "a resumed night has every drop frozen where it would have been, and goes on the same" {
   set_time_limit(120s)
   kind = each(Kind.all)
@@ -129,87 +179,140 @@ test "a night of any length is resumed whole, and Undo takes back its last 1,000
   }
 
   expect steps == 1000 and game.night.bursts == 2
+
+  // Redo brings back every one of them.
+  for _ in 0..1000 { game.redo() }
+  expect game.night.ground.size == 10_020 and not game.can_redo()
 }
 
 // The last two are runs of bursts, which reach endings that single ones seldom would.
-type Move = rain(Aim) | short_wait | long_wait | undo | start_over | hint | flood | solve
+type Move = rain(Aim) | short_wait | long_wait | undo | redo | start_over | hint | flood | solve
 type Moves = List<Move> where it.size <= 10
+type RunLength = Int where 0 <= it <= 4
 
-// A game, and beside it a plain list of the nights that Undo should go back through, each with
-// whether it was hinted.
-type Twins { game: Game, night: Night, is_hinted: Bool = false, earlier: List<(Night, Bool)> = [] }
+// A night, and a plain list of those that Undo should go back through. Each has the number of its
+// attempt, which is new at each Start over.
+type Timeline { night: Night, attempt: Int = 0, earlier: List<(Night, Int)> = [] }
+
+// A game, and beside it a plain model. That keeps the whole timeline from before each Undo, and
+// which attempts are hinted.
+type Twins {
+  game: Game,
+  now: Timeline,
+  before_undos: List<Timeline> = [],
+  hinted: List<Bool> = [false],
+}
+
+fn Twins.is_hinted(self) -> Bool { @hinted[@now.attempt] }
 
 fn Twins.rain(edit self, from: Aim, ticks: Int) {
-  before = copy @night
-  is_released = @night.release(from)
-  if is_released { @earlier.push((before, @is_hinted)) }
+  before = copy @now.night
+  is_released = @now.night.release(from)
+  if is_released {
+    @now.earlier.push((before, @now.attempt))
+    @before_undos.clear()
+  }
+
   expect @game.release(from) == is_released
   @wait(ticks)
 }
 
 fn Twins.wait(edit self, ticks: Int) {
-  for _ in 0..ticks { expect @game.tick() == @night.tick() }
-  if @night.outcome() == :won { @earlier.clear() }
+  for _ in 0..ticks { expect @game.tick() == @now.night.tick() }
+  if @now.night.outcome() == :won {
+    @now.earlier.clear()
+    @before_undos.clear()
+  }
 }
 
 fn Twins.undo(edit self) {
   @game.undo()
-  while @earlier.pop() is some((before, was_hinted)) {
-    @night = before
-    @is_hinted = @is_hinted or was_hinted
-    @night.settle()
-    if @night.outcome() != :lost { break }
+  if not @now.earlier.is_empty() { @before_undos.push(@now) }
+  while @now.earlier.pop() is some((before, attempt)) {
+    if @is_hinted() { @hinted[attempt] = true }
+    @now.night = before
+    @now.attempt = attempt
+    @now.night.settle()
+    if @now.night.outcome() != :lost { break }
   }
 
   @wait(0)
   expect @game.night.outcome() != :lost
 }
 
+fn Twins.redo(edit self) {
+  @game.redo()
+  @now = @before_undos.pop() else return
+  while not @now.night.is_still() { _ = @now.night.tick() }
+  @wait(0)
+}
+
 fn Twins.start_over(edit self) {
   @game.start_over()
-  if (@night.bursts > 0 or @is_hinted) and @night.outcome() != :won {
-    @earlier.push((@night, @is_hinted))
-  }
-
-  @night = Night(@game.kind.grow())
-  @is_hinted = false
+  if @now.night.bursts == 0 and not @is_hinted() { return }
+  if @now.night.outcome() != :won { @now.earlier.push((@now.night, @now.attempt)) }
+  @before_undos.clear()
+  @now.night = Night(@game.kind.grow())
+  @now.attempt = @hinted.size
+  @hinted.push(false)
 }
 
 // The plain night knows nothing of the search, so the two would part if that changed anything.
 fn Twins.hint(edit self) {
   @game.ask_for_hint()
-  while not @night.is_still() { @wait(1) }
+  while not @now.night.is_still() { @wait(1) }
   search(edit @game)
-  if @game.hinting is :shown(_) { @is_hinted = true }
+  if @game.hinting is :shown(_) { @hinted[@now.attempt] = true }
 }
 
-test "Undo agrees with a plain list of nights, and always mends a snap" (
-  other: Kind?,
-  moves: Moves,
-) {
-  set_time_limit(180s)
-  kind = other else :crabapple
-  var twins = Twins { game: Game(kind), night: Night(kind.grow()) }
+fn compare_with_model(kind: Kind, moves: [Move]) {
+  var twins = Twins { game: Game(kind), now: Timeline { night: Night(kind.grow()) } }
   for move in moves {
     match move {
       :rain(from) => twins.rain(from, 50)
       :short_wait => twins.wait(20)
       :long_wait => twins.wait(600)
       :undo => twins.undo()
+      :redo => twins.redo()
       :start_over => twins.start_over()
       :hint => twins.hint()
       :flood => for _ in 0..14 { twins.rain(Aim { x: 260 }, 46) }
       :solve => for x in crabapple_solution { twins.rain(Aim { x }, 1000) }
     }
 
-    expect twins.game.kind == kind and twins.game.night == twins.night
-    expect twins.game.can_undo() == not twins.earlier.is_empty()
-    expect twins.game.is_hinted == twins.is_hinted
+    expect twins.game.kind == kind and twins.game.night == twins.now.night
+    expect twins.game.can_undo() == not twins.now.earlier.is_empty()
+    expect twins.game.can_redo() == not twins.before_undos.is_empty()
+    expect twins.game.is_hinted == twins.is_hinted()
   }
 
-  twins.night.settle()
+  twins.now.night.settle()
   resumed = Game.resume(kind, twins.game.kept())
-  expect resumed.night == twins.night and resumed.is_hinted == twins.is_hinted
+  expect resumed.night == twins.now.night and resumed.is_hinted == twins.is_hinted()
+}
+
+test "Undo and Redo agree with a plain list of nights, and Undo always mends a snap" (
+  other: Kind?,
+  moves: Moves,
+) {
+  set_time_limit(180s)
+  compare_with_model(other else :crabapple, moves)
+}
+
+// Random play seldom has a run of Undos and Redos, since most moves forget what there was to redo.
+test "so they do in runs, with hints between them, after any play" (
+  moves: Moves,
+  rounds: [(RunLength, Bool, RunLength); 3],
+) {
+  set_time_limit(180s)
+  var all = moves.map(it => it)
+  for (undos, is_hint_asked, redos) in rounds {
+    all += List.filled(undos, Move.undo)
+    if is_hint_asked { all.push(:hint) }
+    all += List.filled(redos, Move.redo)
+  }
+
+  compare_with_model(:crabapple, all)
 }
 
 // A short search, of straight rain over each of the crabapple's berries.
@@ -277,6 +380,37 @@ test "undoing a Start over makes the night hinted if either night was, even a ba
   if was_second_hinted { search(edit game) }
   game.undo()
   expect game.night == first and game.is_hinted == (was_first_hinted or was_second_hinted)
+}
+
+test "Redo ends a search or a hint, and the hint keeps its price" {
+  is_shown = each(false, true)
+  var game = Game(:crabapple)
+  for x in crabapple_solution[..3] { pour(edit game, x) }
+  for _ in 0..2 { game.undo() }
+  if is_shown { search(edit game) } else { game.ask_for_hint() }
+  for bursts in [2, 3] {
+    game.redo()
+    expect game.night.bursts == bursts and game.hinting == :off and game.is_hinted == is_shown
+  }
+}
+
+test "a Start over that's redone brings back the later night with its own mark" {
+  (is_first_hinted, is_second_hinted) = (each(false, true), each(false, true))
+  var game = Game(:crabapple)
+  pour(edit game, 452)
+  game.start_over()
+  pour(edit game, 117)
+  game.undo()
+  if is_second_hinted { search(edit game) }
+  game.undo()
+  if is_first_hinted { search(edit game) }
+  for bursts in [0, 1] {
+    game.redo()
+    expect game.night.bursts == bursts and game.is_hinted == is_second_hinted
+  }
+
+  for _ in 0..2 { game.undo() }
+  expect game.is_hinted == (is_first_hinted or is_second_hinted)
 }
 
 // Each side that has ice on it, found with no help from the search.
