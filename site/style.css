@@ -119,9 +119,7 @@ h2 { font-family: var(--font-heading); font-size: 1.25rem; font-weight: 400; }
 /* The controls */
 nav { display: flex; flex-wrap: wrap; gap: 6px; margin-top: auto; }
 
-/* The three moves have the first row, and the other four buttons the second. */
-nav button:nth-child(-n + 3) { flex-basis: 30%; }
-
+/* The four moves have the first row, and the other four buttons the second. */
 nav button {
   flex: 1 1 20%;
   flex-direction: column;
@@ -200,8 +198,8 @@ dialog.help { width: min(620px, 100vw - 24px); max-width: none; }
   .berries ul { gap: 2px; }
   .berries svg { width: 25px; height: 25px; }
   .advice { gap: 4px; padding: 9px 14px; }
-  nav { display: grid; grid-template-columns: repeat(7, auto); gap: 3px; }
-  nav button { padding-inline: 2px; font-size: 0.68rem; border-radius: 10px; }
+  nav { display: grid; grid-template-columns: repeat(8, auto); gap: 2px; }
+  nav button { font-size: 0.64rem; border-radius: 10px; }
 }
 
 /* A phone on its side has no room for the title, and what's left may have to scroll. */
@@ -246,7 +244,7 @@ dialog.help { width: min(620px, 100vw - 24px); max-width: none; }
   .advice.hint { grid-template: "words choices" / 1fr auto; align-items: center; }
   .advice h2 { justify-content: start; gap: 10px; }
   .choices { grid-area: choices; align-self: center; margin: 0; }
-  nav { display: grid; grid-template-columns: repeat(7, 1fr); gap: 4px; margin: 0; }
+  nav { display: grid; grid-template-columns: repeat(8, 1fr); gap: 4px; margin: 0; }
   nav button { font-size: 0.68rem; }
 }
 
@@ -266,6 +264,9 @@ dialog.help { width: min(620px, 100vw - 24px); max-width: none; }
   .strain { grid-area: strain; gap: 3px; }
   .strain p { flex-direction: column; gap: 0; height: 2.4em; line-height: 1.2; }
   .drops { grid-area: drops; }
+
+  /* The buttons keep to one row too, so each is as wide as its name needs. */
+  nav { grid-template-columns: repeat(8, auto); gap: 2px; }
 }
 
 @media (prefers-reduced-motion: reduce) {

@@ -30,7 +30,7 @@ test "the controls fit small windows, and keep clear of the tree" {
 
 fn expect_all_to_fit(tab: BrowserTab, width: Int, height: Int) {
   boxes = tab.bounding_boxes(css(".score, .advice, nav button, #stage"))
-  expect boxes.size == 10 and not tab.overflows_horizontally(css(".score, .advice, nav, button"))
+  expect boxes.size == 11 and not tab.overflows_horizontally(css(".score, .advice, nav, button"))
   for index, box in boxes {
     expect box.x >= 0.0 and box.x + box.width <= F64(width) and box.y + box.height <= F64(height)
     expect boxes[..index].all(other => not other.overlaps(box))
@@ -42,7 +42,7 @@ fn expect_all_to_fit(tab: BrowserTab, width: Int, height: Int) {
   }
 }
 
-test "all seven buttons and the hint's advice fit small windows, and don't move the tree" {
+test "all eight buttons and the hint's advice fit small windows, and don't move the tree" {
   set_time_limit(180s)
   (width, height) = each((320, 568), (844, 390))
   tab = open_game()
@@ -53,6 +53,18 @@ test "all seven buttons and the hint's advice fit small windows, and don't move 
   expect_all_to_fit(tab, width, height)
   expect await_answer(tab).starts_with("This burst") and tab.bounding_box(stage) == first
   expect_all_to_fit(tab, width, height)
+}
+
+test "on the smallest phone, the buttons have their whole names, and take no room from the tree" {
+  tab = open_game()
+  tab.resize(320, 568)
+  expect tab.texts(css("nav button"))
+    == ["Undo", "Redo", "Start over", "Hint", "Limits", "Trees", "Sound", "Help"]
+  expect_all_to_fit(tab, 320, 568)
+
+  // These are the heights from when there were seven. A name that wrapped would add to the first.
+  expect tab.bounding_box(css("nav")).height < 55.0 and tab.bounding_box(stage).height > 252.2
+  expect tab.bounding_boxes(css("nav button")).all(box => box.width >= 24.0)
 }
 
 test "on the smallest phone, the score has room to say that a long night is hinted" {

@@ -15,6 +15,7 @@ pub type Action =
   | rain
   | cancel
   | undo
+  | redo
   | start_over
   | hint
   | follow_hint
@@ -31,6 +32,7 @@ pub const commands: List<Command<Action>> = [
   Command { id: :rain, label: "Release a burst", keys: "space" },
   Command { id: :cancel, label: "Cancel a drag", keys: "escape" },
   Command { id: :undo, label: "Undo", keys: "z" },
+  Command { id: :redo, label: "Redo", keys: "y" },
   Command { id: :start_over, label: "Start over", keys: "r" },
   Command { id: :hint, label: "Hint", keys: "h" },
   Command { id: :follow_hint, label: "Rain as the hint shows", keys: "enter" },
@@ -74,6 +76,7 @@ pub fn run(action: Action) {
     :rain => play.release()
     :cancel => play.drop_grip()
     :undo => play.undo()
+    :redo => play.redo()
     :start_over => play.start_over()
     :hint => play.ask_for_hint()
     :follow_hint => play.follow_hint()
@@ -106,6 +109,9 @@ pub view Buttons() {
   <nav aria-label="Controls">
     <button disabled={not play.can_undo} on.click={run(:undo)}>
       <Icon name={icons.undo_2}/>"Undo"
+    </button>
+    <button disabled={not play.can_redo} on.click={run(:redo)}>
+      <Icon name={icons.redo_2}/>"Redo"
     </button>
     <button disabled={not play.can_start_over} on.click={run(:start_over)}>
       <Icon name={icons.refresh_cw}/>"Start over"

@@ -70,6 +70,12 @@ pub fn card(tab: BrowserTab, kind: Kind) -> List<Text> {
 
 pub fn score_line(tab: BrowserTab) -> Text { tab.texts(css(".title p")).join(" ") }
 
+// The tree's name, its bursts and its berries, as in "Rowan, 1 burst, 0 of 4 sealed".
+pub fn standing(tab: BrowserTab) -> Text {
+  parts = tab.texts(css(".score :is(h2, p)"))
+  "{parts[0]}, {parts[1].cut_text(" · ").0}, {parts[2]}"
+}
+
 pub fn advice(tab: BrowserTab) -> Text { tab.texts(css(".advice p")).join(" ") }
 
 pub const looking = "Looking for a way…"

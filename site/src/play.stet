@@ -23,6 +23,7 @@ pub live kind = @game.kind
 pub live night = @game.night
 pub live outcome = @game.night.outcome()
 pub live can_undo = @game.can_undo()
+pub live can_redo = @game.can_redo()
 pub live can_start_over = @game.can_start_over()
 pub live hinting = @game.hinting
 pub live hint = if @hinting is :shown(it) { it } else { none }
@@ -82,6 +83,8 @@ fn make_move(move: fn(edit Game)) {
 pub fn start_over() { make_move(it => it.start_over()) }
 
 pub fn undo() { make_move(it => it.undo()) }
+
+pub fn redo() { make_move(it => it.redo()) }
 
 pub fn advance(seconds: F64) {
   rate = if @outcome == :won { 1.0 / sunrise_seconds } else { -1.0 / nightfall_seconds }

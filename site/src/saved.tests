@@ -1,16 +1,10 @@
 import test_tabs { BrowserTab, css, role, wait }
 import ./driving {
-  card, choose, click_at, drops, glaze_crabapple, open_game, rain_at, reload, score_line,
+  card, choose, click_at, drops, glaze_crabapple, open_game, rain_at, reload, score_line, standing,
 }
 import ./rules/aim { Aim }
 
 with test_tabs
-
-// The tree's name, its bursts and its berries, as in "Rowan, 1 burst, 0 of 4 sealed".
-fn standing(tab: BrowserTab) -> Text {
-  parts = tab.texts(css(".score :is(h2, p)"))
-  "{parts[0]}, {parts[1].cut_text(" · ").0}, {parts[2]}"
-}
 
 test "a half-done tree outlasts a reload, and can be taken back and played on to the sunrise" {
   set_time_limit(180s)
