@@ -23,7 +23,7 @@ fn has_trails_under(tab: BrowserTab, x: F64) -> Bool {
   strongest > 30
 }
 
-type Ending = burst | undo | start_over | other_tree | reload
+type Ending = burst | undo | redo | start_over | other_tree | reload
 
 test "a burst leaves faint trails, until the next move" {
   set_time_limit(120s)
@@ -35,6 +35,7 @@ test "a burst leaves faint trails, until the next move" {
   match ending {
     :burst => rain_at(tab, [250.0])
     :undo => tab.click("Undo")
+    :redo => for button in ["Undo", "Redo"] { tab.click(button) }
     :start_over => tab.click("Start over")
     :other_tree => for kind in [Kind.rowan, :crabapple] { choose(tab, kind) }
     :reload => tab.reload()
