@@ -32,7 +32,7 @@ pub type Game {
 
 pub fn Game.new(kind: Kind) -> Game {
   claim result.kind == kind and result.night.bursts == 0 and not result.can_undo()
-  claim not result.is_hinted and result.hinting is :off
+  claim not result.is_hinted and result.hinting is :off and not result.can_redo()
 
   Game { kind, night: Night(kind.grow()), history: undo.History<Step>.new(max_steps: undo_limit) }
 }
@@ -46,7 +46,7 @@ pub fn Game.kept(self) -> Kept { Kept { log: @night.log, is_hinted: @is_hinted }
 // bursts, then it isn't this tree's log, and the tree is left bare.
 pub fn Game.resume(kind: Kind, kept: Kept) -> Game {
   claim result.kind == kind and result.night.water.is_empty()
-  claim result.is_hinted == kept.is_hinted and result.hinting is :off
+  claim result.is_hinted == kept.is_hinted and result.hinting is :off and not result.can_redo()
 
   // The night has all of the bursts, in order, or else none of them.
   claim result.night.bursts == 0 or result.night.log.map(it => it.aim) == kept.log.map(it => it.aim)
@@ -70,7 +70,7 @@ pub fn Game.resume(kind: Kind, kept: Kept) -> Game {
 pub fn Game.tick(edit self) -> List<Happening> {
   claim @night.bursts == old @night.bursts and identical(@history, old @history)
   claim if (old @night).outcome() == :won { @night.outcome() == :won }
-  claim @is_hinted == old @is_hinted
+  claim @is_hinted == old @is_hinted and identical(@undone, old @undone)
 
   // Time ends a search only by a snap, or by sealing the last berry.
   claim if @night.takes_more_rain() { identical(@hinting, old @hinting) }
@@ -84,7 +84,7 @@ pub fn Game.tick(edit self) -> List<Happening> {
 // Leaves nothing under way: no drop in the air, and no search or hint.
 pub fn Game.settle(edit self) {
   claim @night.water.is_empty() and @night.log == old @night.log
-  claim @kind == old @kind and identical(@history, old @history)
+  claim @kind == old @kind and identical(@history, old @history) and identical(@undone, old @undone)
   claim @is_hinted == old @is_hinted and @hinting is :off
 
   @hinting = :off
@@ -94,7 +94,10 @@ pub fn Game.settle(edit self) {
 pub fn Game.release(edit self, from: Aim) -> Bool {
   claim result == (old @night).can_release()
   claim if result {
-    @night.bursts == old @night.bursts + 1 and @can_undo() and @hinting is :off
+    @night.bursts == old @night.bursts + 1
+      and @can_undo()
+      and @undone.is_empty()
+      and @hinting is :off
   } else {
     identical(self, old self)
   }
@@ -131,6 +134,14 @@ pub fn Game.undo(edit self) {
   claim if (old self).can_undo() { @hinting is :off }
   claim if old @is_hinted { @is_hinted }
 
+  // Redo has the night that was taken away, on top of those that it had.
+  claim if (old self).can_undo() {
+    identical(@undone, old @undone + [(old self).step()])
+      and @can_redo() == (@night.outcome() != :won)
+  } else {
+    identical(self, old self)
+  }
+
   if not @can_undo() { return }
   @hinting = :off
   @undone.push(@step())
@@ -149,6 +160,26 @@ pub fn Game.can_redo(self) -> Bool { not @undone.is_empty() and @night.outcome()
 
 // Carries on as if the last Undo had never been pressed, and the rain had been left to freeze.
 pub fn Game.redo(edit self) {
+  // Redo stays on this tree, and stops once the sun rises.
+  claim @kind == old @kind
+  claim if old @undone.is_empty() or (old @night).outcome() == :won { identical(self, old self) }
+
+  // It brings back the latest night that was taken away, with its mark, and leaves the others.
+  claim if (old self).can_redo() and (old @undone).last() is some(latest) {
+    identical(@night, left_to_freeze(latest.night))
+      and (@is_hinted or not latest.is_hinted)
+      and identical(@undone, (old @undone)[..old @undone.size - 1])
+  }
+
+  // It leaves no drop falling and no search or hint, and can be undone unless it wins.
+  claim if (old self).can_redo() {
+    @night.water.is_empty() and @hinting is :off and @can_undo() == (@night.outcome() != :won)
+  }
+
+  // It never takes a hinted game to an unhinted one with any ice, and has no price of its own.
+  claim if old @is_hinted and not @is_hinted { @night.bursts == 0 }
+  claim if @is_hinted { old @is_hinted or (old @undone).last()?.is_hinted == true }
+
   if not @can_redo() { return }
   step = @undone.pop() else panic("there's nothing to redo")
   @history.record(@step())
@@ -159,6 +190,12 @@ pub fn Game.redo(edit self) {
   @is_hinted = step.is_hinted or (@is_hinted and step.night.bursts > 0)
   @night = step.night
   @night.settle()
+}
+
+spec fn left_to_freeze(night: Night) -> Night {
+  var later = night
+  later.settle()
+  later
 }
 
 // How far the night has got, once it has begun or been hinted.
@@ -177,6 +214,9 @@ pub fn Game.start_over(edit self) {
   claim if old @night.bursts > 0 or old @is_hinted {
     @can_undo() == ((old @night).outcome() != :won) and @hinting is :off
   }
+
+  // It forgets all that there was to redo.
+  claim if (old self).can_start_over() { @undone.is_empty() }
 
   // On a bare tree that's unhinted it forgets nothing, and adds no step to go back through.
   claim if old @night.bursts == 0 and not old @is_hinted { identical(self, old self) }
@@ -210,6 +250,7 @@ pub fn Game.is_ready_to_search(self) -> Bool { @hinting is :looking and @night.i
 pub fn Game.finish_search(edit self, trials: [Trial]) {
   // A search changes no ice, count or Undo step, nor anything that the next burst depends on.
   claim @kind == old @kind and identical(@night, old @night) and identical(@history, old @history)
+  claim identical(@undone, old @undone)
 
   // One that was cut short shows nothing, and only a hint that's shown has a price.
   claim if (old self).is_ready_to_search() {
@@ -251,4 +292,18 @@ pub fn hint_keeps_its_word(game: Game) -> ProofOnly<Bool> {
       and played.night.burden.snapped.is_empty()
       and hint.are_newly_iced(promise.sides, game.night, played.night)
   )
+}
+
+// Nor does anything call this. It proves that in any game, Undo and then Redo leave the very night
+// that letting the rain freeze would have, unless the Undo brings on the sunrise.
+pub fn redo_reverses_undo(game: Game) -> ProofOnly<Bool> {
+  claim result
+
+  if not game.can_undo() { return proof_only(true) }
+  var waited = game, redone = game
+  waited.settle()
+  redone.undo()
+  if redone.night.outcome() == :won { return proof_only(true) }
+  redone.redo()
+  proof_only(identical(redone.night, waited.night) and identical(redone.undone, waited.undone))
 }
