@@ -154,6 +154,20 @@ calls them, keeps time and shows their answers is only tested, except where this
 - Which night it goes back to is only tested, against a plain list of nights, in random play. Its
   limit is only tested too.
 
+**Undo and then Redo is the same as letting the rain freeze.**
+- Proved: in any game, Undo and then Redo leave the very night that letting its drops freeze would
+  have, with the same ice, bending and log, unless that Undo brings on the sunrise. The next burst
+  depends on nothing else.
+- Proved: Redo is on offer after each other Undo, and brings back the latest night that was taken
+  away. It stays on its tree, leaves no drop falling, does nothing to a won night, and leaves Undo
+  on offer unless it wins.
+- Proved: a burst or Start over forgets all that there was to redo, and a night that's played again
+  from its log has none. Time, a refused burst and a hint forget nothing.
+- Only tested, against a plain model in random play: where Undo goes after a Redo, and that a redone
+  night is the same when it's played again from its log.
+- Only tested, in the page: that a redone night is saved, that each tree's Redo waits, and that the
+  cloud stays put and no trails show.
+
 **A tree that you come back to is the one that you left.**
 - Proved: each burst that's released goes in the night's log. A night that's played again from a log
   has all of its bursts, with their aims and in order, or else is bare. No drop is still falling,
@@ -175,13 +189,14 @@ calls them, keeps time and shows their answers is only tested, except where this
 **Looking for a hint changes no ice, count or Undo step, nor what the next burst does.**
 - Proved: asking, and finishing a search, leave the night and its Undo steps just as they were. An
   answer only comes to a tree at rest, and never once the search has been cut short.
-- Proved: a burst, Undo, Start over, leaving the tree, a snap and the last berry each end a search,
-  a hint or the message, and a night that's played again from its log has none.
+- Proved: a burst, Undo, Redo, Start over, leaving the tree, a snap and the last berry each end a
+  search, a hint or the message, and a night that's played again from its log has none.
 
 **A hinted night never sets or changes a best score.**
 - Proved: a game that shows a hint is hinted, and a search that shows none changes no price. Time,
   bursts, Undo and leaving the tree never clear the mark, and a kept night comes back with its own.
-  Start over clears it.
+  Start over clears it. Redo only clears it by bringing back a bare tree that was unhinted, and only
+  sets it by bringing back a night that was hinted.
 - Proved: adding a hinted win leaves every best score as it was, and its tree then counts as glazed.
   It earns one star.
 - Only tested: that undoing a Start over brings back the earlier night's mark, and that the mark is
@@ -207,7 +222,7 @@ at, and the search without workers was only tried by hand. Nobody has listened t
 | rules/burden, coat, night, strain | The rules above, with their claims |
 | rules/drop, contact, course | How a drop moves, and how ice shapes and bends the tree |
 | rules/tree, growth, orchard | The six trees, which grow from seeds |
-| rules/aim, grip, game, grove, records | Aiming, Undo, the trees that are waiting, and scores |
+| rules/aim, grip, game, grove, records | Aiming, Undo and Redo, the trees that are waiting, and scores |
 | rules/hint, trails | Trying aims and choosing a hint, and the paths that drops take |
 | aids, tag_layout, area | Which tags are shown, what they say and where they go, with their claims |
 | play, saved, search, sound | The page's state, and the search's workers |
@@ -220,3 +235,4 @@ changes the hints that tests expect, and what comes of the nights that players h
 
 The page uses Stet's look, icons, dialog, shortcuts and extra/undo. It leaves out toasts, since a
 notice here has to stay until it's dealt with, and tooltips, since each button has its name on it.
+Redo keeps a list of its own, since extra/undo's goes one step at a time, and an Undo can take more.
