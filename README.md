@@ -103,6 +103,9 @@ trees as far as par.
 The proofs are about the rules' own functions, and say nothing of a call that panics. That the page
 calls them, keeps time and shows their answers is only tested, except where this says otherwise.
 
+Undo, Redo, hints and a night that you come back to all skip ahead to when the rain has frozen. It's
+proved that skipping loses no drop. That it leaves the same ice as watching the rain is only tested.
+
 **Every drop ends frozen on the tree or on the ground, and is counted once.**
 - Proved: the drops that are falling, on the tree and on the ground always add up to those that were
   released, even when a branch snaps and sheds its ice. Until something snaps, no ice leaves the
@@ -149,22 +152,21 @@ calls them, keeps time and shows their answers is only tested, except where this
 
 **Undo goes back until the sun rises.**
 - Proved: Undo is on offer after each burst, and after starting an unfinished night over. It does
-  nothing to a won night, and isn't on offer after starting one over. It stays on its tree, leaves
+  nothing to a won night, and can't bring one back after Start over. It stays on its tree, leaves
   no drop falling, and only stops at a snap if there's nothing further back.
-- Which night it goes back to is only tested, against a plain list of nights, in random play. Its
-  limit is only tested too.
+- Only tested, against a plain list of nights in random play: which night it goes back to, and that
+  it never marks a night as hinted when no hint was shown. Its limit is only tested too.
 
 **Undo and then Redo is the same as letting the rain freeze.**
-- Proved: in any game, Undo and then Redo leave the very night that letting its drops freeze would
-  have, with the same ice, bending and log, unless that Undo brings on the sunrise. The next burst
-  depends on nothing else.
-- Proved: Redo is on offer after each other Undo, and brings back the latest night that was taken
-  away. It stays on its tree, leaves no drop falling, does nothing to a won night, and leaves Undo
-  on offer unless it wins.
+- Proved: Redo is on offer after every Undo that doesn't bring the sunrise. Undo and then Redo leave
+  the same ice, bending and log as skipping ahead to when the rain has frozen.
+- Proved: Redo brings back the latest night that was taken away. It stays on its tree, leaves no
+  drop falling, does nothing to a won night, and leaves Undo on offer unless it wins.
 - Proved: a burst or Start over forgets all that there was to redo, and a night that's played again
   from its log has none. Time, a refused burst and a hint forget nothing.
-- Only tested, against a plain model in random play: where Undo goes after a Redo, and that a redone
-  night is the same when it's played again from its log.
+- Only tested, against a plain model in random play: that the next burst does what it would have
+  done, where Undo goes after a Redo, and that a redone night is the same when it's played again
+  from its log.
 - Only tested, in the page: that a redone night is saved, that each tree's Redo waits, and that the
   cloud stays put and no trails show.
 
@@ -172,8 +174,9 @@ calls them, keeps time and shows their answers is only tested, except where this
 - Proved: each burst that's released goes in the night's log. A night that's played again from a log
   has all of its bursts, with their aims and in order, or else is bare. No drop is still falling,
   and each is counted once. Undo is on offer if it has a burst and isn't won.
-- Proved: leaving one tree, or coming back to it, changes no other tree's waiting game. One whose
-  log and hinted mark are still the kept ones is left just as it was, with its Undo.
+- Proved: leaving a tree keeps its log and its hinted mark. While it waits, nothing about it changes
+  unless its saved night does, as when another tab plays it. That it keeps its ice, its Undo and its
+  Redo at the moment that you leave is only tested.
 - Only tested, on each tree and in random play: a real night's log is never refused, and playing it
   again gives the very same ice and bending, so that the next burst and each Undo do the same.
 - Only tested, in the page: saving and reading the logs, the cards, full storage and two tabs.
@@ -183,24 +186,25 @@ calls them, keeps time and shows their answers is only tested, except where this
   just the sides that the hint lists, and snaps nothing. Each side is listed once.
 - Proved: the hint is the best of the trials that the search hands in, with ties broken as above.
   That those are all 365 aims, each with its true count, is only tested, by glazing each tree.
-- Only tested: that Rain here releases that aim, that rain which is watched frame by frame ends the
-  same, and that the paths and the marks on the canvas are true.
+- Only tested: that Rain here releases that aim, and that the paths and the marks on the canvas are
+  true.
 
 **Looking for a hint changes no ice, count or Undo step, nor what the next burst does.**
 - Proved: asking, and finishing a search, leave the night and its Undo steps just as they were. An
-  answer only comes to a tree at rest, and never once the search has been cut short.
+  answer only comes to a tree at rest, and only while a hint is being asked for.
 - Proved: a burst, Undo, Redo, Start over, leaving the tree, a snap and the last berry each end a
   search, a hint or the message, and a night that's played again from its log has none.
 
 **A hinted night never sets or changes a best score.**
-- Proved: a game that shows a hint is hinted, and a search that shows none changes no price. Time,
-  bursts, Undo and leaving the tree never clear the mark, and a kept night comes back with its own.
-  Start over clears it. Redo only clears it by bringing back a bare tree that was unhinted, and only
-  sets it by bringing back a night that was hinted.
+- Proved: a night is marked as hinted once it shows a hint, and a search that shows none is free.
+  Time, bursts, Undo and leaving the tree never clear the mark, and a kept night comes back with its
+  own. Start over clears it. Redo only clears it by bringing back a bare tree that was unhinted, and
+  only sets it by bringing back a night that was hinted.
 - Proved: adding a hinted win leaves every best score as it was, and its tree then counts as glazed.
   It earns one star.
 - Only tested: that undoing a Start over brings back the earlier night's mark, and that the mark is
-  saved, read back and shown.
+  saved, read back and shown. Full storage or a second tab can lose the mark, and that night can
+  then set a best score.
 
 **No burst is released by a click that was meant for a dialog.**
 - Only tested, for each way to close each dialog, with a mouse and with a finger.
