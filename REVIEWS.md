@@ -45,3 +45,58 @@ straight and on the crabapple, and each freezes before the next unless it says o
 8. **Quick bursts outrun the warning.** Rain at 250 nine times, half a second apart. Seven bursts
    are enough to snap the limb when each is left to freeze, but here "Careful" only comes after the
    eighth. Until then the advice says to let the rain freeze. The limb snaps.
+
+## 2027-01-09, of 439331a, where the first review didn't look
+
+**Three bugs were found,** all in the page. None loses a night or a score, and none is in the rules.
+They were seen in Chromium, on the released page.
+
+1. **With the browser's font at "Very large", the buttons can't be reached.**
+   - Input: set Chromium's font size to Very large (24 px), and open the page in a window of 1280 by
+     720 or 1536 by 730.
+   - Right: every button can be seen and clicked, by scrolling if need be, and the tree fits the
+     window. Someone who needs large text has to be able to undo and change trees too.
+   - Seen: the buttons are below the window's foot. At 1280 by 720, only the top 15 pixels of the
+     first row show. Limits, Trees, Sound and Help are wholly out of sight, and neither the wheel
+     nor Tab brings them in. Rain at 250 seven times, and all eight have gone, with most of "Take it
+     back" and the lower part of the tree. The keys are listed only in Help. At 320 by 568, Sound
+     and Help run off the right edge. At 16 and 20 px the buttons were in sight.
+2. **Turning Sound off at sunrise doesn't stop the music.**
+   - Input: on the crabapple, rain straight at 452, 117, 550, 557 and 552, letting each freeze.
+     Click Sound as soon as the sunrise is announced.
+   - Right: silence at once, or after a short fade, since the button says that the sound is off.
+   - Seen: the whole tune plays. New notes begin for three and a half seconds, as loud as the first,
+     and the last dies away after seven. This was measured at the page's audio output.
+3. **After the browser's graphics are reset, the sky doesn't come back.**
+   - Input: open the page, and restart the GPU process, as a driver's reset would. Here that was
+     DevTools' `Browser.crashGpuProcess`.
+   - Right: the whole picture returns, as the tree does. The player aims by the twigs.
+   - Seen: the sky, hills and snow stay blank, so the near-black tree stands on near-black, with
+     only its thin rim to show it. A burst, Undo and a change of tree didn't mend it. Resizing the
+     window did.
+
+Also tried, with nothing wrong:
+- 60,000 random bursts on the rules, over all six trees, with up to 301 drops on a tree. No drop was
+  water for more than 6.4 seconds, and no twig or berry bent out of the scene.
+- In the page, on each tree: quick slanted drags with Undo and Redo, and then a reload, which gave
+  the same picture to the pixel. Six kept wins in a row by Next tree saved all six scores.
+- Double clicks and taps on Rain here, Take it back, Next tree, Trees, and a dialog over Rain here.
+- Caps Lock, Ctrl, Alt and Meta, keys behind Help, both mouse buttons at once, and Back.
+- Storage that's blocked, scores that can't be read, a slow script, a worker's script that comes as
+  HTML, 30 searches cut short, forced colors, and windows from 1 by 1 to 5120 by 1440.
+
+No other browser, real phone or screen reader was tried, and nobody listened to the sound.
+
+### For the owner to decide
+
+These are besides the eight above.
+
+9. **A hint on a new night can cost the old one its stars.** Rain at 452, 117, 550 and 557, Start
+   over, take a hint on the bare tree, and Undo. Rain at 552: one star and no best score, though no
+   hint was shown on that night. README.md allows it, but Help doesn't warn of it.
+10. **On a connection that hangs, Hint waits and gives no reason.** Load the page, and have the
+    server leave the request for the workers' script unanswered. After 150 seconds, "Looking for a
+    way…" had tried none of its aims. Where that load fails outright, the page finds a hint by
+    itself in six seconds. A burst ends the wait, at no cost.
+11. **The letter keys do nothing on a Russian layout.** The key that's Z on an English one sends
+    "я", and doesn't undo. The buttons still work.
