@@ -3,9 +3,10 @@
 A bare tree stands in air just below freezing. Drop rain through its twigs, seal each red berry in
 ice without snapping a branch, and the sun comes up. There are six trees, each with a par.
 
-    stet run --watch    # serves it at http://127.0.0.1:8080
-    stet test           # most page tests need Chromium, and two the font DejaVu Sans
-    stet release        # writes the site to site/dist
+    stet run --watch     # serves it at http://127.0.0.1:8080
+    stet test            # most page tests need Chromium, and two the font DejaVu Sans
+    stet test --scripts  # also runs the scripts in test/, which need Python 3.10 and Chromium
+    stet release         # writes the site to site/dist
 
 It's written in Stet, whose pages are experimental. It has only been tried in Chromium.
 
@@ -35,6 +36,10 @@ The last burst's drops leave faint trails, until the next burst, Undo, Start ove
 reload or sunrise. They hide while a hint shows, and never cross a tag. Pointing at a berry in the
 score, tapping it or focusing it rings that berry on the tree. The hoarfrost at sunrise is only a
 look.
+
+With the browser's font at any size from 16 to 24 px, the whole tree stays in the window, down to
+320 by 568 either way up. Where the score, or the advice and the buttons, don't fit beside it, they
+scroll.
 
 ## Redo
 
@@ -208,6 +213,11 @@ proved that skipping loses no drop. That it leaves the same ice as watching the 
 
 **No burst is released by a click that was meant for a dialog.**
 - Only tested, for each way to close each dialog, with a mouse and with a finger.
+
+**Large text leaves the tree in the window, and every word and button in reach.**
+- Only tested, by scripts that set Chromium's font: seven screens, at each size from 16 to 24 px, in
+  the smallest windows and some that are drawn at random. The wheel, a finger and Tab are tried at
+  24 px.
 
 It's also proved that an unhinted night's stars follow par as above, and that adding a score never
 loses a record, makes one worse, or changes another tree's. That a score is saved only at sunrise is

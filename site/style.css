@@ -187,8 +187,9 @@ dialog.help { width: min(620px, 100vw - 24px); max-width: none; }
 .help kbd { color: var(--ice); }
 @media (hover: none) { .help .shortcuts { display: none; } }
 
-/* A low window has a tighter panel. */
-@media (max-height: 700px) {
+/* A low window has a tighter panel. The sizes in em make a window low or narrow sooner for larger
+   text. */
+@media (max-height: 700px), (max-height: 43.75em) {
   main > header, main > footer { gap: 8px; padding-left: 14px; }
   main > header { padding-top: 12px; }
   main > footer { padding-block: 8px 12px; }
@@ -203,7 +204,7 @@ dialog.help { width: min(620px, 100vw - 24px); max-width: none; }
 }
 
 /* A phone on its side has no room for the title, and what's left may have to scroll. */
-@media (max-height: 470px) {
+@media (max-height: 470px), (max-height: 29.375em) {
   h1 { position: absolute; clip-path: inset(50%); }
   h2 { font-size: 1.05rem; }
   main { grid-template-rows: auto minmax(0, 1fr); }
@@ -249,7 +250,7 @@ dialog.help { width: min(620px, 100vw - 24px); max-width: none; }
 }
 
 /* Nothing in a phone's score wraps, since each line more would shrink the tree and crowd its tags. */
-@media (max-aspect-ratio: 1/1) and (max-width: 480px) {
+@media (max-aspect-ratio: 1/1) and ((max-width: 480px) or (max-width: 30em)) {
   .score {
     grid-template: "title title berries" "strain drops drops" / 1fr auto auto;
     column-gap: 10px;
@@ -267,6 +268,43 @@ dialog.help { width: min(620px, 100vw - 24px); max-width: none; }
 
   /* The buttons keep to one row too, so each is as wide as its name needs. */
   nav { grid-template-columns: repeat(8, auto); gap: 2px; }
+}
+
+/* This holds when the browser's font is over 16 px. The score and the controls may then need more
+   room than there is, so each gets a share of the window to scroll in, and the tree has the rest. */
+@media (width > calc(100vw + 16.5px - 1em)) {
+  main {
+    grid-template-columns: clamp(300px, 53vw, 18.75rem) minmax(0, 1fr);
+    grid-template-rows: minmax(0, auto) minmax(50%, 1fr);
+  }
+  main > header, main > footer { overflow-y: auto; scrollbar-width: thin; scroll-padding: 8px; }
+  .title, .berries, .strain p, .drops, .advice h2 { flex-wrap: wrap; row-gap: 0; }
+  .trees { grid-template-columns: repeat(auto-fit, minmax(max(8rem, 30%), 1fr)); }
+  .help .shortcuts { column-width: 13rem; }
+
+  @media (max-aspect-ratio: 1/1) {
+    main {
+      grid-template-columns: 100%;
+      grid-template-rows: min(28%, 10.5rem) minmax(0, 1fr) min(29%, 11rem);
+    }
+    main > footer { justify-content: start; }
+  }
+
+  /* There's no room for eight names side by side. */
+  @media (min-aspect-ratio: 1/1) and (max-width: 36em), (max-width: 21em) {
+    nav { grid-template-columns: repeat(4, auto); }
+  }
+
+  /* Nor is there for the title, two columns in the score, or a button beside the advice. */
+  @media (max-aspect-ratio: 1/1) and (max-width: 21em) {
+    h1 { position: absolute; clip-path: inset(50%); }
+    .score { grid-template: "title" "berries" "strain" "drops" / 100%; gap: 4px; }
+    .title p { white-space: normal; }
+    .berries { display: flex; justify-content: space-between; }
+    .strain p { flex-direction: row; height: auto; }
+    .advice:not(.playing), .advice.hint { grid-template: none; }
+    .choices { grid-area: auto; }
+  }
 }
 
 @media (prefers-reduced-motion: reduce) {
