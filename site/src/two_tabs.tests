@@ -1,8 +1,10 @@
 // Plays one tree in two tabs.
-import test_tabs { role, wait }
+import random
+import test_tabs { BrowserTab, role, wait }
 import ./driving {
   advice, ask, card, choose, click_at, drops, open_game, rain_at, reload, score_line, standing,
 }
+import ./rules/orchard { Kind }
 
 with test_tabs
 
@@ -49,4 +51,79 @@ test "tabs on different trees don't disturb each other" {
   }
 
   expect score_line(first) == "2 bursts · par 6" and score_line(second) == "1 burst · par 8"
+}
+
+fn kept_text(tab: BrowserTab) -> Text? { tab.stored(:local, "night/crabapple") }
+
+fn shows_kept_night(tab: BrowserTab) -> Bool {
+  bursts = (kept_text(tab) else "").split_text("aim").list().size - 1
+  score_line(tab) == "{bursts.with_noun("burst", "bursts")} · par 6"
+}
+
+// The button that's on while a step is on offer, if it's a move.
+table Step    | button: Str? {
+  miss        | "Hint"
+  win         | "Hint"
+  undo        | "Undo"
+  redo        | "Redo"
+  start_over  | "Start over"
+  freeze      | none
+  come_back   | none
+  reload      | none
+  toggle_room | none
+}
+
+// Only the tab that's in use gets frames, so the other may have left drops in the air.
+test "whatever two tabs do, neither overwrites a night that it hasn't shown" {
+  set_time_limit(300s)
+  var rng = random.new(each(0..3))
+  first = open_game()
+  rain_at(first, [452.0, 117.0, 550.0, 557.0])
+  tabs = [first, open_game()]
+  var last_shown = [kept_text(first), kept_text(first)], turn = 0, is_full = false
+  tabs[1].hide()
+  for _ in 0..50 {
+    if rng.below(3) == 0 {
+      tabs[turn].hide()
+      turn = 1 - turn
+      tabs[turn].show()
+    }
+
+    (tab, step) = (tabs[turn], Step.all[rng.below(Step.all.size)])
+    before = kept_text(tab)
+    is_old = before != last_shown[turn]
+    wait(750ms)
+    is_move = step.button is some(button) and tab.is_enabled(button)
+    match step {
+      :miss => click_at(tab, F64(20 + rng.below(12)))
+      :win => click_at(tab, 552.0)
+      :undo => tab.press("z")
+      :redo => tab.press("y")
+      :start_over => tab.press("r")
+      :freeze => wait(6s)
+      :come_back => for kind in [Kind.rowan, :crabapple] { choose(tab, kind) }
+      :reload => {
+        tab.store(:tab, "tree", "crabapple")
+        reload(tab)
+      }
+      :toggle_room => {
+        is_full = not is_full
+        for it in tabs { it.set_storage_full(is_full) }
+      }
+    }
+
+    has_looked = is_move or step is :come_back | :reload
+    is_sunrise = tab.has_text(role(:status), "Sunrise")
+    if is_old and not (has_looked and is_sunrise) {
+      expect kept_text(tab) == before
+      if has_looked { expect shows_kept_night(tab) }
+    }
+
+    if is_move and not is_sunrise {
+      expect (advice(tab) == went_on) == is_old
+      if not is_full { expect shows_kept_night(tab) }
+    }
+
+    if has_looked or not is_old { last_shown[turn] = kept_text(tab) }
+  }
 }
