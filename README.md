@@ -50,8 +50,8 @@ cost. It leaves your cloud where it is, and shows no trails.
 - Drops that were falling are found frozen. If they snap a branch or win, you see that.
 - A burst, Start over or a reload forgets all that there was to redo. Nothing else that you do in
   that tab does: not a hint, nor a click that releases nothing, nor R while Start over is off.
-- Each tree has its own Redo, which waits while you visit another. It's forgotten if you come back
-  to find that another tab has changed that night.
+- Each tree has its own Redo, which waits while you visit another. It's forgotten if another tab
+  has changed that night.
 - Sunrise ends the night, so Redo is off then. That's so even when an Undo brought the sunrise, by
   letting the winning drops freeze.
 - Redo doesn't take back a hint's price: after Undo, a hint and Redo, the night is hinted. But a
@@ -96,8 +96,14 @@ Scores and nights from before there were hints open as unhinted.
 - If storage is full, play goes on, and a night that can't be saved brings no notice. It lasts until
   a reload, which finds the night as it was last saved, even if that was before a hint.
 - A kept night that can't be read starts bare, and costs no score or other tree.
-- Of two tabs on one tree, the later change is kept, and being shown a hint is a change. Each goes
-  on showing its own night, hinted or not, until it leaves the tree or reloads.
+- If another tab has changed the night that you're looking at, your next burst, Undo, Redo, Start
+  over or Hint isn't made. The tab shows the kept night instead, as on coming back to that tree, and
+  so it does when a search ends. Being shown a hint is a change. A key whose button is off, or a
+  click that would release nothing, isn't a move.
+- The advice then says "This night went on in another tab." until your next move or a change of
+  tree, unless it has an ending to give.
+- Another tab's change also replaces a night that this one couldn't save. A sunrise saves its score,
+  but leaves a night that another tab has begun meanwhile.
 
 A night is kept as a log of its bursts, and is played again from that, which took up to 25 ms a
 burst here. So after a reload, Trees is slow to open the first time: about two seconds, with all six
@@ -208,8 +214,15 @@ proved that skipping loses no drop. That it leaves the same ice as watching the 
 - Proved: adding a hinted win leaves every best score as it was, and its tree then counts as glazed.
   It earns one star.
 - Only tested: that undoing a Start over brings back the earlier night's mark, and that the mark is
-  saved, read back and shown. Full storage or a second tab can lose the mark, and that night can
-  then set a best score.
+  saved, read back and shown. Full storage can lose the mark, and that night can then set a best
+  score.
+
+**Nothing that you do in one tab overwrites a night that it hasn't shown you.**
+- Proved: the function that saves a night writes nothing unless it has just found that no other tab
+  has changed it.
+- Only tested, with two tabs in random play: that such a change is noticed, and that the tab then
+  shows the kept night. A browser has no lock on its storage, so two tabs that move within a few
+  milliseconds of each other could both save.
 
 **No burst is released by a click that was meant for a dialog.**
 - Only tested, for each way to close each dialog, with a mouse and with a finger.

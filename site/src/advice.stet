@@ -38,6 +38,7 @@ view Guidance() {
 }
 
 fn tip() -> Text {
+  if play.has_caught_up { return "This night went on in another tab." }
   night = play.night
   if night.is_glazed() {
     return "Every berry is sealed. Now the last drops have to freeze…"

@@ -79,6 +79,7 @@ pub fn standing(tab: BrowserTab) -> Text {
 pub fn advice(tab: BrowserTab) -> Text { tab.texts(css(".advice p")).join(" ") }
 
 pub const looking = "Looking for a way…"
+pub const went_on = "This night went on in another tab."
 
 // Returns the advice that the search ends with.
 pub fn await_answer(tab: BrowserTab) -> Text {

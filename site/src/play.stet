@@ -30,6 +30,12 @@ pub live hint = if @hinting is :shown(it) { it } else { none }
 pub live is_hinted = @game.is_hinted
 pub live stars = records.stars_for(@game)
 
+// Whether the last move wasn't made, since another tab had changed the night.
+pub var has_caught_up = false
+
+// How many times a kept night has been brought into play.
+var arrivals = 0
+
 pub var aim = Aim {}
 pub var shows_all_limits = false
 
@@ -51,16 +57,23 @@ fn first_game() -> Game {
 pub fn choose(next: Kind) {
   drop_grip()
   @grove.leave(@game)
-  @grove.catch_up(next, saved.night(next))
+  read_kept_night(next)
   @game = @grove.games[next]
+  @arrivals += 1
+  @has_caught_up = false
   @trails = Trails()
   saved.keep_tree(next)
+}
+
+fn read_kept_night(tree: Kind) {
+  saved.take_in_changes(tree)
+  @grove.catch_up(tree, saved.night(tree))
 }
 
 // Brings the other trees up to date with what's kept, so that `progress` can tell of them.
 pub fn look_over_trees() {
   for tree in Kind.all {
-    if tree != @kind { @grove.catch_up(tree, saved.night(tree)) }
+    if tree != @kind { read_kept_night(tree) }
   }
 }
 
@@ -70,8 +83,16 @@ pub fn progress(tree: Kind) -> Text? {
   if @outcome == :won { none } else { @game.progress() }
 }
 
-// Only a move that changes the night is saved, so an idle tab never overwrites another's play.
+// If another tab has changed the night, this shows that one and doesn't make the move. Only a move
+// that changes the night is saved.
 fn make_move(move: fn(edit Game)) {
+  if saved.is_changed_elsewhere(@kind) {
+    choose(copy @kind)
+    @has_caught_up = true
+    return
+  }
+
+  @has_caught_up = false
   before = @game.kept()
   move(edit @game)
   if @game.kept() == before { return }
@@ -80,11 +101,17 @@ fn make_move(move: fn(edit Game)) {
   saved.keep_tree(@kind)
 }
 
-pub fn start_over() { make_move(it => it.start_over()) }
+pub fn start_over() {
+  if @can_start_over { make_move(it => it.start_over()) }
+}
 
-pub fn undo() { make_move(it => it.undo()) }
+pub fn undo() {
+  if @can_undo { make_move(it => it.undo()) }
+}
 
-pub fn redo() { make_move(it => it.redo()) }
+pub fn redo() {
+  if @can_redo { make_move(it => it.redo()) }
+}
 
 pub fn advance(seconds: F64) {
   rate = if @outcome == :won { 1.0 / sunrise_seconds } else { -1.0 / nightfall_seconds }
@@ -103,10 +130,10 @@ pub fn advance(seconds: F64) {
   }
 }
 
-// One sunrise can follow another, if the next tree was left with its winning drops in the air.
+// One sunrise can follow another, if the next night was left with its winning drops in the air.
 task greet_the_sun {
   run while @outcome == :won
-  restart on @kind
+  restart on @arrivals
 
   // If storage is full, the night makes room for the score.
   saved.keep_night(@kind, Kept {})
@@ -121,10 +148,12 @@ fn release_from(from: Aim) {
   sound.wake()
   if not @night.can_release() { return }
   make_move(it => _ = it.release(from))
-  @trails = Trails.of_last_burst(@night)
+  if not @has_caught_up { @trails = Trails.of_last_burst(@night) }
 }
 
-pub fn ask_for_hint() { @game.ask_for_hint() }
+pub fn ask_for_hint() {
+  if @night.takes_more_rain() { make_move(it => it.ask_for_hint()) }
+}
 
 task look_for_a_way {
   run while @game.is_ready_to_search()

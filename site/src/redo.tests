@@ -179,7 +179,7 @@ test "Redo waits on a tree when storage is full" {
   expect standing(tab) == "Crabapple, 2 bursts, 2 of 3 sealed"
 }
 
-test "of two tabs, a Redo is the later change, unless its tab left and came back to the other's" {
+test "Redo is forgotten once another tab has changed the night" {
   set_time_limit(120s)
   has_left = each(false, true)
   (first, second) = (open_game(), open_game())
@@ -194,8 +194,7 @@ test "of two tabs, a Redo is the later change, unless its tab left and came back
 
   first.press("y")
   reload(second)
-  kept = if has_left { [0, 0, 10] } else { [0, 10, 0] }
-  expect drops(first) == kept and drops(second) == kept
+  expect drops(first) == [0, 0, 10] and drops(second) == [0, 0, 10] and first.is_disabled("Redo")
 }
 
 test "Help lists Redo's key" {

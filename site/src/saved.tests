@@ -183,10 +183,12 @@ test "when storage is full, play goes on, and each tree keeps its night until th
   expect standing(tab) == "Rowan, 2 bursts, 0 of 4 sealed"
 }
 
-test "of two tabs on one tree, the later change is kept, whatever the other tab goes on to do" {
+test "a tab that makes no move leaves the other's night alone, whatever else it goes on to do" {
   set_time_limit(180s)
-  (first, second) = (open_game(), open_game())
+  first = open_game()
   click_at(first, 452.0)
+  second = open_game()
+  second.click("Start over")
   click_at(second, 28.0)
   wait(500ms)
   click_at(second, 28.0)

@@ -3,7 +3,7 @@ import json
 import test_tabs { BrowserTab, css, role, wait }
 import ./driving {
   advice, ask, await_answer, card, choose, click_at, crabapple_solution, drops, follow_hint,
-  glaze_crabapple, let_freeze, looking, open_game, rain_at, reload, score_line, stage,
+  glaze_crabapple, let_freeze, looking, open_game, rain_at, reload, score_line, stage, went_on,
 }
 import ./rules/night { Burst }
 import ./rules/orchard { Kind }
@@ -207,16 +207,16 @@ test "a snap ends a search, and then Hint is off and H does nothing" {
   expect advice(tab).starts_with("Careful.") and tab.is_enabled("Hint")
 }
 
-test "each of two tabs has its own search and its own price, and the later change is kept" {
+test "a search that ends on a night that another tab has changed shows that night, and no hint" {
   set_time_limit(180s)
   (first, second) = (open_game(), open_game())
   first.press("h")
   click_at(second, 452.0)
-  expect advice(second) != looking and await_answer(first) == promise(6)
+  expect advice(second) != looking and await_answer(first) == went_on
   wait(8s)
-  expect score_line(second) == "1 burst · par 6" and advice(first) == promise(6)
+  expect score_line(first) == "1 burst · par 6" and advice(first) == went_on
   reload(second)
-  expect score_line(second) == "0 bursts · par 6 · hinted"
+  expect score_line(second) == "1 burst · par 6"
 }
 
 test "when storage is full, a hint still has its price on coming back to the tree" {

@@ -1,14 +1,16 @@
 // Plays one tree in two tabs.
+import json
 import random
 import test_tabs { BrowserTab, role, wait }
 import ./driving {
-  advice, ask, card, choose, click_at, drops, open_game, rain_at, reload, score_line, standing,
+  advice, ask, card, choose, click_at, drops, glaze_crabapple, open_game, rain_at, reload,
+  score_line, standing, went_on,
 }
+import ./rules/aim { Aim }
+import ./rules/night { Burst }
 import ./rules/orchard { Kind }
 
 with test_tabs
-
-const went_on = "This night went on in another tab."
 
 test "a move in an old tab isn't made, and brings that tab up to date" {
   set_time_limit(180s)
@@ -51,6 +53,95 @@ test "tabs on different trees don't disturb each other" {
   }
 
   expect score_line(first) == "2 bursts · par 6" and score_line(second) == "1 burst · par 8"
+}
+
+test "each kind of move catches up the first time, and is made the second" {
+  set_time_limit(180s)
+  (key, line) = each(
+    ("space", "3 bursts"),
+    ("z", "1 burst"),
+    ("y", "2 bursts"),
+    ("r", "0 bursts"),
+    ("h", "2 bursts"),
+  )
+  first = open_game()
+  rain_at(first, [452.0, 28.0])
+  first.press("z")
+  click_at(open_game(), 117.0)
+  first.press(key)
+  expect score_line(first) == "2 bursts · par 6" and drops(first) == [0, 20, 0]
+  expect advice(first) == went_on
+
+  // The kept night has nothing to redo, and a key whose button is off isn't a move.
+  first.press(key)
+  expect score_line(first) == "{line} · par 6" and (advice(first) == went_on) == (key == "y")
+}
+
+test "the news of another tab comes before a warning but not a snap, and stays on its tree" {
+  set_time_limit(180s)
+  (first, second) = (open_game(), open_game())
+  rain_at(first, List.filled(6, 250.0))
+  click_at(second, 30.0)
+  expect advice(first).starts_with("Careful.") and advice(second) == went_on
+  choose(second, :rowan)
+  expect advice(second) != went_on
+  choose(second, :crabapple)
+  click_at(first, 250.0)
+  second.press("h")
+  expect advice(second).starts_with("It could carry 35 drops") and drops(second) == [0, 29, 41]
+  second.click("Take it back")
+  expect advice(second).starts_with("Careful.")
+}
+
+test "a sunrise that comes late saves its score, and spares the night that another tab has begun" {
+  set_time_limit(180s)
+  first = open_game()
+  rain_at(first, [452.0, 117.0, 550.0, 557.0])
+  click_at(first, 552.0)
+  first.hide()
+  second = open_game()
+  second.click("Start over")
+  rain_at(second, [452.0])
+  first.store(:local, "records", none)
+  first.show()
+  wait(8s)
+  expect first.has_text(role(:status), "Sunrise") and card(first, :crabapple) == ["Best 5 · par 6"]
+  first.click("Start over")
+  expect score_line(first) == "1 burst · par 6" and advice(first) == went_on
+}
+
+test "catching up from one sunrise to another saves the second score" {
+  set_time_limit(180s)
+  first = open_game()
+  glaze_crabapple(first)
+
+  // Another tab has been closed with these drops in the air.
+  log: List<Burst> = [(452, 0), (51, 18), (706, -18), (713, -18)].map(((x, slant)) => Burst {
+    aim: Aim { x, slant },
+    pause: 1500,
+  })
+
+  first.store(:local, "night/crabapple", json.encode(log))
+  first.click("Start over")
+  expect first.has_text(role(:status), "in 4 bursts") and kept_text(first) is none
+  expect card(first, :crabapple) == ["Best 4 · par 6"]
+}
+
+test "a night that storage had no room for gives way to another tab's" {
+  set_time_limit(180s)
+  first = open_game()
+  first.set_storage_full(true)
+  rain_at(first, [28.0, 28.0])
+  expect drops(first) == [0, 0, 20]
+  first.set_storage_full(false)
+  click_at(open_game(), 452.0)
+  if each(true, false) {
+    click_at(first, 28.0)
+  } else {
+    for kind in [Kind.rowan, :crabapple] { choose(first, kind) }
+  }
+
+  expect drops(first) == [0, 10, 0]
 }
 
 fn kept_text(tab: BrowserTab) -> Text? { tab.stored(:local, "night/crabapple") }
