@@ -1,6 +1,11 @@
 // Opens a dialog while the page is looking for a hint.
-import test_tabs { css, role, wait }
-import ./driving { advice, card, choose, open_game, rain_at, score_line }
+import test_tabs { BrowserTab, css, role, wait }
+import ./controls { Popup }
+import ./driving {
+  advice, await_answer, card, choose, click_at, looking, open_game, painted_at, rain_at, reload,
+  score_line,
+}
+import ./rules/vector { xy }
 
 with test_tabs
 
@@ -30,4 +35,55 @@ test "a hint that's found behind Help shows once that's closed, and then has its
   expect score_line(tab) == "4 bursts · par 6 · hinted"
   choose(tab, :rowan)
   expect card(tab, :crabapple)[1] == "2 of 3 sealed · hinted"
+}
+
+// Whether the score, storage, the advice and the canvas each tell of a hint. After rain at 452, its
+// ghost cloud is at 120.
+fn signs_of_a_hint(tab: BrowserTab) -> List<Bool> {
+  wait(500ms)
+  [
+    score_line(tab).contains("hinted"),
+    tab.stored(:local, "night/crabapple")?.contains("hinted") == true,
+    advice(tab).starts_with("This burst"),
+    painted_at(tab, xy(120.0, 45.0)).a > 0,
+  ]
+}
+
+type Stage = rain_falling | searching | hint_showing
+type Exit = close_at_once | close | other_tree | reload
+
+test "whenever a dialog opens and however it's left, a hint costs just if it has been in sight" {
+  set_time_limit(600s)
+  (dialog, stage) = (each(Popup.all), each(Stage.all))
+  tab = open_game()
+  for exit in Exit.all.filter(it => dialog == :picker or it != :other_tree) {
+    click_at(tab, 452.0)
+    tab.press("h")
+    while stage != :rain_falling and tab.attribute(role(:progressbar), "value") == "0" {
+      wait(20ms)
+    }
+
+    if stage == :hint_showing { _ = await_answer(tab) }
+    was_seen = advice(tab) != looking
+    tab.press(if dialog == :picker { "t" } else { "?" })
+    if exit != :close_at_once {
+      wait(12s)
+      expect signs_of_a_hint(tab).all(sign => sign == was_seen)
+    }
+
+    match exit {
+      :close_at_once | :close => tab.press("escape")
+      :other_tree => {
+        tab.click(css(".trees b", text: "Rowan"))
+        choose(tab, :crabapple)
+      }
+      :reload => reload(tab)
+    }
+
+    if exit == :close_at_once { _ = await_answer(tab) }
+    has_stayed = exit is :close_at_once | :close
+    is_paid = was_seen or has_stayed
+    expect signs_of_a_hint(tab) == [is_paid, is_paid, has_stayed, has_stayed]
+    tab.press("r")
+  }
 }
