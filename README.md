@@ -77,8 +77,9 @@ itself between frames, which took three times as long.
   message. So does a snap, or the last berry being sealed. A key whose button is off does nothing,
   and nor does a click that releases nothing, or asking again.
 - A night is hinted once a hint has been shown, used or not. That lasts through Undo, a change of
-  tree and a reload. A search that's cut short or finds nothing is free, but one goes on, and shows
-  its hint, behind an open dialog.
+  tree and a reload. A search that's cut short or finds nothing is free.
+- While a dialog is open a search goes on, but its answer waits until the dialog has closed. So it's
+  free if you choose another tree or reload. A hint that showed before then keeps its price.
 - Start over begins an unhinted night, even from a hinted bare tree. Undo takes that back too, and
   the night is then hinted if either one was.
 - A hinted win earns one star, and never sets or changes a best score. The tree counts as glazed,
@@ -216,6 +217,10 @@ proved that skipping loses no drop. That it leaves the same ice as watching the 
 - Only tested: that undoing a Start over brings back the earlier night's mark, and that the mark is
   saved, read back and shown. Full storage can lose the mark, and that night can then set a best
   score.
+
+**No hint is first shown, or paid for, behind a dialog.**
+- Only tested, for each dialog, opened at each stage of a search, and left by closing it, choosing
+  another tree or reloading.
 
 **Nothing that you do in one tab overwrites a night that it hasn't shown you.**
 - Proved: the function that saves a night writes nothing unless it has just found that no other tab

@@ -3,7 +3,7 @@ import test_tabs { BrowserTab, css, role, wait }
 import ./controls { Popup }
 import ./driving {
   advice, await_answer, card, choose, click_at, looking, open_game, painted_at, rain_at, reload,
-  score_line,
+  score_line, went_on,
 }
 import ./rules/vector { xy }
 
@@ -30,11 +30,22 @@ test "a hint that's found behind Help shows once that's closed, and then has its
   rain_at(tab, [452.0, 117.0, 550.0, 557.0])
   for key in ["h", "?"] { tab.press(key) }
   wait(20s)
+  expect tab.attribute(role(:progressbar), "value") == "365"
   tab.click("Close")
   expect advice(tab) == "This burst ices 2 more sides, and snaps nothing."
   expect score_line(tab) == "4 bursts · par 6 · hinted"
   choose(tab, :rowan)
   expect card(tab, :crabapple)[1] == "2 of 3 sealed · hinted"
+}
+
+test "a hint that has waited behind a dialog isn't shown if another tab has changed the night" {
+  set_time_limit(180s)
+  tab = open_game()
+  for key in ["h", "?"] { tab.press(key) }
+  wait(12s)
+  click_at(open_game(), 452.0)
+  tab.click("Close")
+  expect advice(tab) == went_on and score_line(tab) == "1 burst · par 6"
 }
 
 // Whether the score, storage, the advice and the canvas each tell of a hint. After rain at 452, its

@@ -1,4 +1,5 @@
 // The game in progress, and all that a player can do to it.
+import ./controls
 import ./notes
 import ./paint/sparks { Spark }
 import ./rules/aim { Aim }
@@ -158,7 +159,11 @@ pub fn ask_for_hint() {
 task look_for_a_way {
   run while @game.is_ready_to_search()
 
+  on_exit(() => search.clear_progress())
   trials = await search.run(@night)
+
+  // A hint has its price as soon as it shows, so it waits until it can be seen.
+  await until controls.popup is none
   make_move(it => it.finish_search(trials))
 }
 

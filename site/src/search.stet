@@ -8,11 +8,12 @@ import ./rules/night { Night }
 const worker_count = 3
 const batch_size = 5
 
-// How many aims the search that's running has tried.
+// How many aims the search has tried.
 pub var tried = 0
 
+pub fn clear_progress() { @tried = 0 }
+
 pub fn run(night: Night) -> List<Trial> {
-  on_exit(() => @tried = 0)
   results = await all_of(List.filled_by(worker_count, it => it), turn => try_share(night, turn))
   results.flat_map(trials => trials)
 }
