@@ -39,7 +39,7 @@ look.
 
 With the browser's font at any size from 16 to 24 px, the whole tree stays in the window, down to
 320 by 568 either way up. Where the score, or the advice and the buttons, don't fit beside it, they
-scroll.
+scroll. If the browser's graphics are reset, every picture comes back by itself.
 
 ## Redo
 
@@ -236,6 +236,10 @@ proved that skipping loses no drop. That it leaves the same ice as watching the 
 - Only tested, by scripts that set Chromium's font: seven screens, at each size from 16 to 24 px, in
   the smallest windows and some that are drawn at random. The wheel, a finger and Tab are tried at
   24 px.
+
+**Every picture comes back after the browser's graphics are reset.**
+- Only tested, by a script that restarts Chromium's GPU process and compares every canvas: at night,
+  in Trees and at sunrise, and also twice in a row and behind another tab.
 
 It's also proved that an unhinted night's stars follow par as above, and that adding a score never
 loses a record, makes one worse, or changes another tree's. That a score is saved only at sunrise is

@@ -32,6 +32,13 @@ pub view Picker(on.close) {
   </dialog.Dialog>
 }
 
+// A canvas comes back blank, with a fresh pen, after the browser's graphics have been reset.
+fn keep_painted(canvas: HTMLCanvasElement, kind: Kind, is_glazed: Bool) {
+  pen = canvas.get_context("2d") else return
+  portrait.paint(pen, kind, is_glazed)
+  canvas.on_contextrestored(_ => portrait.paint(pen, kind, is_glazed))
+}
+
 view Choice(kind: Kind, on.choose) {
   live best = saved.records.best(kind)
   live is_glazed = saved.records.is_glazed(kind)
@@ -47,7 +54,7 @@ view Choice(kind: Kind, on.choose) {
       width={portrait.width}
       height={portrait.height}
       aria-hidden="true"
-      on.mount={if element.get_context("2d") is some(pen) { portrait.paint(pen, kind, @is_glazed) }}
+      on.mount={keep_painted(element, kind, @is_glazed)}
     ></canvas>
     <b>{kind.title}</b>
     if @best is some(bursts) {

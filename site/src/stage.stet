@@ -19,6 +19,9 @@ const longest_frame = 0.25
 // This is in pixels, so that tags can still be read on a phone.
 const smallest_lettering = 10.0
 
+// The lens, the light and the pixel ratio that the backdrop was last painted for.
+var painted: (Camera, Light, F64)? = none
+
 // The backdrop has a canvas of its own, since it's slow to paint and seldom changes.
 pub view Stage() {
   <canvas id="backdrop" aria-hidden="true"></canvas>
@@ -54,7 +57,9 @@ fn animate(stage: HTMLElement) {
   await next_draw()
   back = document.element("canvas#backdrop").get_context("2d") else return
   front = document.element("canvas#scene").get_context("2d") else return
-  var painted: (Camera, Light, F64)? = none
+
+  // A canvas comes back blank after the browser's graphics have been reset.
+  back.canvas.on_contextrestored(_ => @painted = none)
   var last_frame = await Window.next_frame()
   loop {
     now = await Window.next_frame()
@@ -63,10 +68,10 @@ fn animate(stage: HTMLElement) {
     lens = measure(stage)
     light = Light { dawn: play.dawn }
     ratio = min(window.device_pixel_ratio, finest_pixel_ratio)
-    if painted != (lens, light, ratio) {
+    if @painted != (lens, light, ratio) {
       prepare(back, lens, ratio)
       backdrop.paint(back, lens, light)
-      painted = (lens, light, ratio)
+      @painted = (lens, light, ratio)
     }
 
     prepare(front, lens, ratio)
