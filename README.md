@@ -41,6 +41,9 @@ With the browser's font at any size from 16 to 24 px, the whole tree stays in th
 320 by 568 either way up. Where the score, or the advice and the buttons, don't fit beside it, they
 scroll. If the browser's graphics are reset, every picture comes back by itself.
 
+Turning Sound off, in any tab, stops the notes that have begun too. They don't return when it's on
+again.
+
 ## Redo
 
 Redo, or Y, brings back the night that the last Undo or "Take it back" took away, at once and at no
@@ -241,6 +244,10 @@ proved that skipping loses no drop. That it leaves the same ice as watching the 
 - Only tested, by a script that restarts Chromium's GPU process and compares every canvas: at night,
   in Trees and at sunrise, and also twice in a row and behind another tab.
 
+**While Sound is off, you hear nothing.**
+- Only tested, by a script that measures the page's output: it's silent within a quarter of a second
+  of the button, M or another tab's switch, in the rain, at a snap and at sunrise.
+
 It's also proved that an unhinted night's stars follow par as above, and that adding a score never
 loses a record, makes one worse, or changes another tree's. That a score is saved only at sunrise is
 only tested.
@@ -264,6 +271,9 @@ at, and the search without workers was only tried by hand. Nobody has listened t
 | play, saved, search, sound | The page's state, and the search's workers |
 | app, stage, tally, advice, controls, picker, help | The views |
 | paint/ | The canvas, with a file for each thing in the picture |
+
+The scripts in test/ drive Chromium themselves, since a page test can't change the browser's font,
+reset its graphics or listen.
 
 The rain falls the same way each time, and rules/orchard.tests replays a solution for each tree. So
 a change to the physics or to a tree's growth may call for new solutions, and new pars. It also

@@ -94,3 +94,11 @@ with launch() as browser:
     tab.wait_for_text("Rowan")
     tab.rain_at(300)
     expect_sound(tab)
+
+    # A tune that was stopped doesn't go on.
+    sunrise(tab)
+    for _ in range(2):
+        tab.press("m")
+    since = tab.run("switched_at")
+    tab.wait_for(f"now() > {since + 2}")
+    assert tab.run("heard_at") <= since + 0.25, "the tune came back"

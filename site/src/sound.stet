@@ -8,7 +8,23 @@ pub live is_on = not @muting.value
 
 var audio: AudioContext? = none
 
+// Every note goes through this, so that those that have begun or are still to come can be stopped.
+var speaker: GainNode? = none
+
+// A note that's cut off at once makes a click.
+const fade_seconds = 0.03
+
 pub fn toggle() { @muting.set(@is_on) }
+
+// Another tab can turn the sound off too. Later notes get a new speaker, so the old never return.
+task fall_silent {
+  run while not @is_on
+
+  silenced = @speaker.take() else return
+  now = silenced.context.current_time
+  silenced.gain.set_value_at_time(1, now)
+  silenced.gain.linear_ramp_to_value_at_time(0, now + fade_seconds)
+}
 
 // A browser only allows sound after a click or a key press, so this is called with each burst.
 pub fn wake() {
@@ -18,10 +34,18 @@ pub fn wake() {
 pub fn play(chord: [Note]) {
   context = @audio else return
   if not @is_on { return }
-  for note in chord { ring(context, note) }
+  output = @speaker else connect_speaker(context)
+  for note in chord { ring(context, output, note) }
 }
 
-fn ring(context: AudioContext, note: Note) {
+fn connect_speaker(context: AudioContext) -> GainNode {
+  output = GainNode(context)
+  output.connect(context.destination)
+  @speaker = output
+  output
+}
+
+fn ring(context: AudioContext, output: GainNode, note: Note) {
   start = context.current_time + note.delay
   end = start + note.length
   tone = OscillatorNode(context, type: if note.is_harsh { :sawtooth } else { :sine })
@@ -32,7 +56,7 @@ fn ring(context: AudioContext, note: Note) {
   volume.gain.linear_ramp_to_value_at_time(note.volume, start + 0.004)
   volume.gain.exponential_ramp_to_value_at_time(0.0005, end)
   tone.connect(volume)
-  volume.connect(context.destination)
+  volume.connect(output)
   tone.start(start)
   tone.stop(end)
 }
