@@ -1,5 +1,8 @@
 # Reviews
 
+Fixed since these were written: the second review's three bugs, the owner's points 1 and 4, and the
+second tab in point 5.
+
 ## 2027-01-09, of 2e616f4, with Redo
 
 **No bug was found.**

@@ -271,7 +271,7 @@ dialog.help { width: min(620px, 100vw - 24px); max-width: none; }
 }
 
 /* This holds when the browser's font is over 16 px. The score and the controls may then need more
-   room than there is, so each gets a share of the window to scroll in, and the tree has the rest. */
+   room than there is, so each scrolls in a share of the window, and the tree has the rest. */
 @media (width > calc(100vw + 16.5px - 1em)) {
   main {
     grid-template-columns: clamp(300px, 53vw, 18.75rem) minmax(0, 1fr);

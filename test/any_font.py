@@ -1,5 +1,5 @@
 #!/usr/bin/env -S python3 -B
-"""With each font from 16 to 24 px, in windows of all shapes, all that the page shows is in reach."""
+"""With each font from 16 to 24 px, in windows of all shapes, the whole page is in reach."""
 
 import pathlib
 import random
@@ -7,7 +7,9 @@ import random
 from chromium import CRABAPPLE_SOLUTION, Tab, find, launch
 
 # The smallest windows, and those on each side of a change of layout at 16 px.
-EDGES = [(320, 568), (568, 320), (480, 800), (481, 800), (700, 700), (701, 700), (900, 471), (900, 701)]
+EDGES = [
+    (320, 568), (568, 320), (480, 800), (481, 800), (700, 700), (701, 700), (900, 471), (900, 701),
+]
 
 # stage.tests has the tags fit a scene as small as this.
 SMALLEST_SCALE = 10 / 31
@@ -26,7 +28,8 @@ CASES += [(font, window) for font in range(16, 25) for window in drawn_windows(r
 
 
 def show_each_screen(tab):
-    tab.run("localStorage.records = JSON.stringify({fewest_bursts: {hawthorn: 19}, glazed_with_hints: ['rowan']})")
+    records = {"fewest_bursts": {"hawthorn": 19}, "glazed_with_hints": ["rowan"]}
+    tab.run(f"localStorage.records = JSON.stringify({records})")
     tab.open_night([], "winterberry")
     yield "the longest tip"
     tab.open_night([250] * 7)
@@ -72,5 +75,5 @@ with launch() as browser:
             first_stage = stages.setdefault((font, width, height), stage)
             found = [*faults_of_stage(stage, first_stage, width, height), *tab.run("misfits()")]
             if found:
-                faults.append(f"{screen}, at {font} px in {width} by {height}: {', '.join(found[:4])}")
+                faults.append(f"{screen}, at {font} px in {width} by {height}: {found[:4]}")
     assert not faults, "\n".join([f"{len(faults)} screens don't fit", *faults])

@@ -27,12 +27,16 @@ function misfits() {
     range.selectNodeContents(text)
     const owner = parent.closest("button, .score, .advice, dialog")
     for (let line = 0; line < range.getClientRects().length; line++) {
-      lines.push({ words: text.data, element: parent, owner, measure: () => range.getClientRects()[line] })
+      const measure = () => range.getClientRects()[line]
+      lines.push({ words: text.data, element: parent, owner, measure })
     }
   }
 
   const buttons = [...root.querySelectorAll("button")].map(it => ({
-    words: it.ariaLabel ?? it.textContent, element: it, owner: it, measure: () => it.getBoundingClientRect(),
+    words: it.ariaLabel ?? it.textContent,
+    element: it,
+    owner: it,
+    measure: () => it.getBoundingClientRect(),
   }))
 
   // A tree's card may be taller than a low window, so it's enough that its words can be read.

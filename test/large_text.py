@@ -23,7 +23,8 @@ def foot_of_panel(tab):
 
 
 def turn_wheel(tab):
-    tab.send("Input.dispatchMouseEvent", type="mouseWheel", deltaX=0, deltaY=40, **foot_of_panel(tab))
+    at = foot_of_panel(tab)
+    tab.send("Input.dispatchMouseEvent", type="mouseWheel", deltaX=0, deltaY=40, **at)
 
 
 def swipe(tab):
@@ -60,8 +61,12 @@ def tab_through_buttons(tab):
     return [name for name in names if name in BUTTONS]
 
 
+WINDOWS = [
+    (1280, 720, turn_wheel), (1536, 730, turn_wheel), (568, 320, turn_wheel), (320, 568, swipe),
+]
+
 with launch() as browser:
-    for width, height, scroll in [(1280, 720, turn_wheel), (1536, 730, turn_wheel), (320, 568, swipe)]:
+    for width, height, scroll in WINDOWS:
         tab = Tab(browser)
         tab.set_font(24)
         tab.resize(width, height, is_phone=scroll is swipe)

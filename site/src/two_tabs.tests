@@ -151,7 +151,8 @@ fn shows_kept_night(tab: BrowserTab) -> Bool {
   score_line(tab) == "{bursts.with_noun("burst", "bursts")} · par 6"
 }
 
-// The button that's on while a step is on offer, if it's a move.
+// The button that's on while a step is on offer, if it's a move. Hint is on just while the cloud
+// has more rain to give.
 table Step    | button: Str? {
   miss        | "Hint"
   win         | "Hint"
